@@ -1,0 +1,25 @@
+# Notes
+
+## Open questions
+- **What is a tie, when "can't separate" doesn't carry over?** Chains of majorities may put A ahead
+  of B, and yet separate neither from C. No list of tiers can say all of that. SPEC.md promises that
+  unseparated items are reported as tied, so all three share a tier, and the order's `is_ahead` and
+  `standings` still show that A leads B. The cost is that one item which was never compared with
+  anything puts every item in one tier.
+- **May the table keep ties?** SPEC.md says that it keeps only wins and places. It also keeps how
+  often each pair was tied, or a pair that every judge called equal would look never compared, and
+  how much weight named each item, so that an item which turns up later can count as last in earlier
+  lists. It never keeps the lists.
+- **Whose are the "strongest disagreements"?** They're taken to be the order's: the pairs on which
+  the lists most oppose it.
+
+## Rules that must always hold
+1. Every list counts for exactly its weight, and its omitted items count as I said they should, even
+   those that the table only meets later.
+2. Tables merge exactly: I get the same table however I split up, order and merge my lists.
+3. Withdrawing a list that I added undoes it completely.
+4. An item that beats every other head to head comes first, alone, in the majority order.
+5. Items that the method can't separate are reported as tied, and no item is lost or repeated.
+6. A change that's refused leaves my table as it was.
+
+## Other rules
