@@ -1,0 +1,51 @@
+// One judge's list, checked and ready to be counted.
+
+// How a list treats the items that it leaves out.
+pub type Omitted =
+  | last      // They lose to every item that it names.
+  | unjudged  // It says nothing about them.
+
+// A list names an item twice, so the item has no one place in it.
+pub data Repeated<Item> { item: Item }
+
+pub Repeated<Item: Shown> is Shown {
+  fn text(self) -> Text { "{@item} is ranked more than once" }
+}
+
+pub data NegativeWeight { weight: Int }
+
+pub NegativeWeight is Shown {
+  fn text(self) -> Text { "a ranking's weight can't be negative, but it's {@weight}" }
+}
+
+// Places start at 1. Tied items share the best of the places that they cover, as in 1, 2, 2, 4.
+pub type Ranking<Item: Key + Copy + Owned> {
+  pub readonly places: Map<Item, Size>,
+  pub readonly omitted: Omitted,
+  pub readonly weight: Int,
+} where weight >= 0
+
+// Makes a ranking that has no ties, from its items, best first.
+pub fn Ranking.of(items: [Item], omitted: Omitted, weight: Int = 1) -> Ranking<Item>
+    fails Repeated<Item> | NegativeWeight {
+  Ranking.with_ties(items.map(item => List.filled(1, item)), omitted, weight)
+}
+
+// Makes a ranking from its tiers, best first. The items in a tier are tied.
+pub fn Ranking.with_ties(tiers: [List<Item>], omitted: Omitted, weight: Int = 1) -> Ranking<Item>
+    fails Repeated<Item> | NegativeWeight {
+  if weight < 0 { fail NegativeWeight { weight } }
+  Ranking { places: places_in(tiers), omitted, weight }
+}
+
+pub fn places_in<Item: Key + Copy + Owned>(tiers: [List<Item>]) -> Map<Item, Size> {
+  var places = Map<Item, Size>()
+  for tier in tiers {
+    place = places.size + 1
+    for item in tier {
+      if places.put(item, place) is not none { fail Repeated { item } }
+    }
+  }
+
+  places
+}

@@ -1,0 +1,19 @@
+test "items take their places in order" {
+  ranking = Ranking<Text>.of(["tea", "coffee"], :last)
+  expect ranking.places == Map.of_pairs([("tea", 1), ("coffee", 2)])
+  expect ranking.weight == 1
+}
+
+test "tied items share the best place that they cover, and an empty tier covers none" {
+  ranking = Ranking<Int>.with_ties([[7], [], [8, 9], [5]], :unjudged, weight: 3)
+  expect ranking.places == Map.of_pairs([(7, 1), (8, 2), (9, 2), (5, 4)])
+}
+
+test "an item can't be ranked twice" {
+  expect Ranking<Int>.of([1, 2, 1], :last) fails Repeated { item: 1 }
+  expect Ranking<Int>.with_ties([[1], [2, 2]], :last) fails Repeated { item: 2 }
+}
+
+test "a weight can't be negative" {
+  expect Ranking<Int>.of([1], :last, weight: -1) fails NegativeWeight { weight: -1 }
+}
