@@ -2,9 +2,84 @@
 
 pub module
 
-import ./ranking
+import ./ranking as rankings
+import ./tally { Tally }
 
-pub type Ranking<Item: Key + Copy + Owned> = ranking.Ranking<Item>
-pub type Omitted = ranking.Omitted
-pub type Repeated<Item> = ranking.Repeated<Item>
-pub type NegativeWeight = ranking.NegativeWeight
+pub type Ranking<Item: Key + Copy + Owned> = rankings.Ranking<Item>
+pub type Omitted = rankings.Omitted
+pub type Repeated<Item> = rankings.Repeated<Item>
+pub type NegativeWeight = rankings.NegativeWeight
+
+// Counts how often each item beat or tied each other item, and how often it took each place. "How
+// often" is always a total of weights. The rankings themselves aren't kept.
+pub type Table<Item: Key + Ordered + Copy + Owned> {
+  last: Tally<Item>,      // The rankings whose omitted items count as last.
+  unjudged: Tally<Item>,  // The rest.
+}
+
+Table is Equal
+
+// The table's total weight wouldn't fit in an Int.
+pub data TooHeavy {}
+
+pub TooHeavy is Shown {
+  fn text(self) -> Text {
+    "a table's weights can't add up to more than {Int.max_value()}"
+  }
+}
+
+pub fn Table.new() -> Table<Item> { Table { last: Tally.new(), unjudged: Tally.new() } }
+
+pub fn Table.add(edit self, ranking: Ranking<Item>) fails TooHeavy {
+  if ranking.weight > Int.max_value() - @weight() { fail TooHeavy {} }
+  match ranking.omitted {
+    :last => @last.add(ranking)
+    :unjudged => @unjudged.add(ranking)
+  }
+}
+
+// The total weight of the table's rankings.
+pub fn Table.weight(self) -> Int { @last.weight + @unjudged.weight }
+
+// Whether some ranking in the table names this item.
+pub fn Table.has(self, item: Item) -> Bool {
+  @last.named.nonzero.has(item) or @unjudged.named.nonzero.has(item)
+}
+
+// The items that the table's rankings name, in ascending order.
+pub fn Table.items(self) -> List<Item> {
+  var items = @last.named.nonzero.keys()
+  for item, _ in @unjudged.named.nonzero {
+    if not @last.named.nonzero.has(item) { items.push(item) }
+  }
+
+  items.sort()
+  items
+}
+
+// How often `a` beat `b`. An item that no ranking names has been omitted by all of them.
+pub fn Table.wins(self, a: Item, b: Item) -> Int {
+  if a == b { return 0 }
+  @unjudged.above.get(a, b) + @last.above.get(a, b) + @last.named_without(a, b)
+}
+
+// How often a ranking named both items and tied them.
+pub fn Table.ties(self, a: Item, b: Item) -> Int { @last.tied(a, b) + @unjudged.tied(a, b) }
+
+// How often an item took each place, with first place at index 0. There are as many places as the
+// table has items, and an item that's omitted as last takes the last of them.
+pub fn Table.places(self, item: Item) -> List<Int>? {
+  if not @has(item) { return none }
+  count = @item_count()
+  List.filled_by(count, index => @times_placed(item, index + 1, last_place: count))
+}
+
+fn Table.times_placed(self, item: Item, place: Size, last_place: Size) -> Int {
+  named = @last.placed.get(item, place) + @unjudged.placed.get(item, place)
+  if place == last_place { named + @last.omitting(item) } else { named }
+}
+
+fn Table.item_count(self) -> Size {
+  @last.named.nonzero.size
+    + @unjudged.named.nonzero.count((item, _) => not @last.named.nonzero.has(item))
+}

@@ -1,0 +1,47 @@
+import consensus { Ranking, Table, TooHeavy }
+import ./model { Ballot, table_of }
+
+test "a table's counts are those of its lists" (ballots: List<Ballot>) {
+  table = table_of(ballots)
+  items = model.items(ballots)
+  expect table.items() == items
+  expect table.weight() == ballots.sum(ballot => Int(ballot.weight))
+
+  for a in model.all_items {
+    expect table.has(a) == items.has(a)
+    expect table.places(a) == if items.has(a) { model.places(ballots, a) } else { none }
+    for b in model.all_items {
+      expect table.wins(a, b) == model.wins(ballots, a, b)
+      expect table.ties(a, b) == model.ties(ballots, a, b)
+    }
+  }
+}
+
+test "an item that turns up later is last or unjudged in the earlier lists" {
+  var table = Table<Text>.new()
+  table.add(Ranking.of(["tea"], :last, weight: 2))
+  table.add(Ranking.of(["coffee"], :unjudged, weight: 5))
+  table.add(Ranking.of(["cocoa"], :unjudged))
+
+  expect table.wins("tea", "cocoa") == 2
+  expect table.wins("coffee", "cocoa") == 0
+  expect table.ties("coffee", "cocoa") == 0
+  expect table.places("cocoa") == [1, 0, 2]
+}
+
+test "a list with no weight changes nothing" {
+  var table = Table<Text>.new()
+  table.add(Ranking.with_ties([["tea"], ["coffee", "cocoa"]], :last, weight: 0))
+  expect table == Table<Text>.new()
+}
+
+test "the weights may fill an Int, and a list that would overflow it changes nothing" {
+  var table = Table<Int>.new()
+  table.add(Ranking.of([1, 2], :unjudged, weight: Int.max_value() - 1))
+  table.add(Ranking.of([1], :last))
+  expect table.wins(1, 2) == Int.max_value()
+
+  before = table
+  expect table.add(Ranking.of([3], each(:last, :unjudged))) fails TooHeavy {}
+  expect table == before
+}

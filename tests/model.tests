@@ -1,0 +1,50 @@
+// A slow, plain model, which keeps every list and reads the answers off them. Only `ranking` and
+// `table_of` call the package.
+import consensus { Omitted, Ranking, Table }
+
+// With so few items, grades and weights, generated lists often overlap, tie and go round in
+// circles.
+pub const all_items: List<Int> = [0, 1, 2, 3, 4, 5]
+
+pub type Grade = Int where 0 <= it <= 5
+pub type Weight = Int where 0 <= it <= 4
+
+// Item i has grades[i]. A higher grade is better, and 0 means that the item is omitted.
+pub data Ballot { grades: [Grade; 6], omitted: Omitted, weight: Weight }
+
+pub fn Ballot.ranking(self) -> Ranking<Int> {
+  tiers = [5, 4, 3, 2, 1].map(grade => all_items.filter(item => @grades[item] == grade))
+  Ranking.with_ties(tiers, @omitted, @weight)
+}
+
+pub fn table_of(ballots: [Ballot]) -> Table<Int> {
+  var table = Table<Int>.new()
+  for ballot in ballots { table.add(ballot.ranking()) }
+  table
+}
+
+fn weight_where(ballots: [Ballot], holds: fn(Ballot) -> Bool) -> Int {
+  ballots.sum(ballot => if holds(ballot) { Int(ballot.weight) } else { 0 })
+}
+
+pub fn items(ballots: [Ballot]) -> List<Int> {
+  all_items.filter(item => weight_where(ballots, ballot => ballot.grades[item] > 0) > 0)
+}
+
+pub fn wins(ballots: [Ballot], a: Int, b: Int) -> Int {
+  weight_where(ballots, ballot => {
+    ballot.grades[a] > ballot.grades[b] and (ballot.grades[b] > 0 or ballot.omitted == :last)
+  })
+}
+
+pub fn ties(ballots: [Ballot], a: Int, b: Int) -> Int {
+  weight_where(ballots, ballot => a != b and ballot.grades[a] == ballot.grades[b] > 0)
+}
+
+pub fn places(ballots: [Ballot], item: Int) -> List<Int> {
+  count = items(ballots).size
+  List.filled_by(count, index => weight_where(ballots, ballot => {
+    if ballot.grades[item] == 0 { return ballot.omitted == :last and index == count - 1 }
+    index == ballot.grades.count(grade => grade > ballot.grades[item])
+  }))
+}
