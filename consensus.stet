@@ -38,6 +38,13 @@ pub fn Table.add(edit self, ranking: Ranking<Item>) fails TooHeavy {
   }
 }
 
+// Adds all that another table has counted. The two needn't have the same items.
+pub fn Table.merge(edit self, other: Table<Item>) fails TooHeavy {
+  if other.weight() > Int.max_value() - @weight() { fail TooHeavy {} }
+  @last.merge(other.last)
+  @unjudged.merge(other.unjudged)
+}
+
 // The total weight of the table's rankings.
 pub fn Table.weight(self) -> Int { @last.weight + @unjudged.weight }
 

@@ -15,6 +15,10 @@ pub fn Counts.add(edit self, key: K, amount: Int) {
   if count == 0 { @nonzero.swap_remove(key) }
 }
 
+pub fn Counts.merge(edit self, other: Counts<K>) {
+  for key, count in other.nonzero { @add(key, count) }
+}
+
 // A count for each pair of keys.
 pub type Grid<A: Key + Copy + Owned, B: Key + Copy + Owned> { pub readonly rows: Map<A, Counts<B>> }
 
@@ -29,4 +33,12 @@ pub fn Grid.add(edit self, a: A, b: B, amount: Int) {
   edit row = @rows.get_or_insert(a, Counts.new())
   row.add(b, amount)
   if row.nonzero.is_empty() { @rows.swap_remove(a) }
+}
+
+pub fn Grid.merge(edit self, other: Grid<A, B>) {
+  for a, other_row in other.rows {
+    edit row = @rows.get_or_insert(a, Counts.new())
+    row.merge(other_row)
+    if row.nonzero.is_empty() { @rows.swap_remove(a) }
+  }
 }

@@ -43,3 +43,11 @@ pub fn Tally.add(edit self, ranking: Ranking<Item>) {
     }
   }
 }
+
+pub fn Tally.merge(edit self, other: Tally<Item>) {
+  @weight += other.weight
+  @named.merge(other.named)
+  @placed.merge(other.placed)
+  @above.merge(other.above)
+  @level.merge(other.level)
+}
