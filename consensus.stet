@@ -28,6 +28,15 @@ pub TooHeavy is Shown {
   }
 }
 
+// The table's counts show that a ranking isn't in it, or not with so much weight.
+pub data NotInTable {}
+
+pub NotInTable is Shown {
+  fn text(self) -> Text {
+    "the table doesn't hold the ranking that was to be withdrawn"
+  }
+}
+
 pub fn Table.new() -> Table<Item> { Table { last: Tally.new(), unjudged: Tally.new() } }
 
 pub fn Table.add(edit self, ranking: Ranking<Item>) fails TooHeavy {
@@ -36,6 +45,18 @@ pub fn Table.add(edit self, ranking: Ranking<Item>) fails TooHeavy {
     :last => @last.add(ranking)
     :unjudged => @unjudged.add(ranking)
   }
+}
+
+// Undoes `add`. An item that no remaining ranking names leaves the table.
+//
+// The table has only counts, so a ranking that was never added is refused only if they rule it out.
+pub fn Table.withdraw(edit self, ranking: Ranking<Item>) fails NotInTable {
+  is_withdrawn = match ranking.omitted {
+    :last => @last.withdraw(ranking)
+    :unjudged => @unjudged.withdraw(ranking)
+  }
+
+  if not is_withdrawn { fail NotInTable {} }
 }
 
 // Adds all that another table has counted. The two needn't have the same items.

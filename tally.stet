@@ -32,16 +32,46 @@ pub fn Tally.named_without(self, a: Item, b: Item) -> Int {
 // The weight that omits an item.
 pub fn Tally.omitting(self, item: Item) -> Int { @weight - @named.get(item) }
 
-pub fn Tally.add(edit self, ranking: Ranking<Item>) {
-  @weight += ranking.weight
-  for a, place in ranking.places {
-    @named.add(a, ranking.weight)
-    @placed.add(a, place, ranking.weight)
-    for b, other_place in ranking.places {
-      if place < other_place { @above.add(a, b, ranking.weight) }
-      if place == other_place and a < b { @level.add(a, b, ranking.weight) }
+pub fn Tally.add(edit self, ranking: Ranking<Item>) { @count(ranking.places, ranking.weight) }
+
+// Returns false, and changes nothing, if the counts show that the ranking isn't among them.
+pub fn Tally.withdraw(edit self, ranking: Ranking<Item>) -> Bool {
+  if not @covers(ranking.places, ranking.weight) { return false }
+  @count(ranking.places, -ranking.weight)
+  true
+}
+
+fn Tally.count(edit self, places: Map<Item, Size>, amount: Int) {
+  @weight += amount
+  for a, place in places {
+    @named.add(a, amount)
+    @placed.add(a, place, amount)
+    for b, other_place in places {
+      if place < other_place { @above.add(a, b, amount) }
+      if place == other_place and a < b { @level.add(a, b, amount) }
     }
   }
+}
+
+// Whether each count that a ranking adds to is at least its weight. That includes the counts of
+// what it omits, which aren't stored, but mustn't go negative either.
+fn Tally.covers(self, places: Map<Item, Size>, weight: Int) -> Bool {
+  if @weight < weight { return false }
+  for a, place in places {
+    if @named.get(a) < weight or @placed.get(a, place) < weight { return false }
+    for b, other_place in places {
+      if place < other_place and @above.get(a, b) < weight { return false }
+      if place == other_place and a < b and @level.get(a, b) < weight { return false }
+    }
+  }
+
+  for omitted, _ in @named.nonzero {
+    if places.has(omitted) { continue }
+    if @omitting(omitted) < weight { return false }
+    if places.any((a, _) => @named_without(a, omitted) < weight) { return false }
+  }
+
+  true
 }
 
 pub fn Tally.merge(edit self, other: Tally<Item>) {

@@ -1,0 +1,81 @@
+import consensus { NotInTable, Ranking, Table }
+import ./model { Ballot, table_of }
+
+type Step = add(Ballot) | withdraw(u8)
+
+test "a table is as if its withdrawn lists had never been added" (steps: List<Step>) {
+  var table = Table<Int>.new(), kept = List<Ballot>()
+  for step in steps {
+    match step {
+      :add(ballot) => {
+        table.add(ballot.ranking())
+        kept.push(ballot)
+      }
+      :withdraw(pick) => if not kept.is_empty() {
+        table.withdraw(kept.remove(Int(pick) % kept.size).ranking())
+      }
+    }
+
+    expect table == table_of(kept)
+  }
+
+  for ballot in kept { table.withdraw(ballot.ranking()) }
+  expect table == Table<Int>.new()
+}
+
+test "an item leaves with the last list that names it" {
+  var table = Table<Text>.new()
+  table.add(Ranking.of(["tea", "coffee"], :last))
+  table.add(Ranking.of(["cocoa", "tea"], :last, weight: 3))
+
+  table.withdraw(Ranking.of(["cocoa", "tea"], :last, weight: 2))
+  expect table.items() == ["cocoa", "coffee", "tea"]
+  table.withdraw(Ranking.of(["cocoa", "tea"], :last))
+  expect table.items() == ["coffee", "tea"]
+}
+
+test "a list that the counts rule out is refused, and changes nothing" {
+  var table = Table<Int>.new()
+  table.add(Ranking.of([1, 2, 3], :last))
+  before = table
+
+  stranger = each(
+    Ranking<Int>.of([1, 3, 2], :last),
+    Ranking<Int>.of([1, 2], :last),
+    Ranking<Int>.of([], :last),
+    Ranking<Int>.of([1, 2, 3, 4], :last),
+    Ranking<Int>.of([1, 2, 3], :unjudged),
+    Ranking<Int>.of([1, 2, 3], :last, weight: 2),
+    Ranking<Int>.with_ties([[1], [2, 3]], :last),
+  )
+
+  expect table.withdraw(stranger) fails NotInTable {}
+  expect table == before
+}
+
+test "a list is refused if its item was never named without some other" {
+  var table = Table<Int>.new()
+  table.add(Ranking.of([1, 2], :last))
+  table.add(Ranking.of([3], :last))
+  expect table.withdraw(Ranking.of([1], :last)) fails NotInTable {}
+}
+
+test "withdrawing any list at all either changes nothing or can be undone" (
+  ballots: List<Ballot>,
+  stranger: Ballot,
+) {
+  before = table_of(ballots)
+  var table = copy before
+  table.withdraw(stranger.ranking()) catch _ {
+    expect table == before
+    return
+  }
+
+  for a in model.all_items {
+    for b in model.all_items { expect table.wins(a, b) >= 0 and table.ties(a, b) >= 0 }
+    if table.places(a) is some(places) { expect places.all(count => count >= 0) }
+  }
+
+  table.add(stranger.ranking())
+  expect table == before
+}
