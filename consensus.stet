@@ -2,6 +2,8 @@
 
 pub module
 
+part points
+
 import ./ranking as rankings
 import ./tally { Tally }
 

@@ -48,3 +48,7 @@ pub fn places(ballots: [Ballot], item: Int) -> List<Int> {
     index == ballot.grades.count(grade => grade > ballot.grades[item])
   }))
 }
+
+pub fn margin(ballots: [Ballot], a: Int, b: Int) -> Int {
+  wins(ballots, a, b) - wins(ballots, b, a)
+}

@@ -1,0 +1,50 @@
+import consensus { PointsOrder, Ranking, Table }
+import ./model { Ballot, table_of }
+
+fn expect_order(order: PointsOrder<Int>, items: [Int], points_of: fn(Int) -> Int) {
+  expect order.points == Map.of(items, item => (item, i128(points_of(item))))
+
+  var levels = items.map(points_of).sorted().reversed()
+  levels.dedup()
+  expect order.tiers == levels.map(level => items.filter(item => points_of(item) == level))
+}
+
+test "points are wins less defeats" (ballots: List<Ballot>) {
+  items = model.items(ballots)
+  expect_order(table_of(ballots).order_by_points(), items, a => {
+    items.sum(b => model.margin(ballots, a, b))
+  })
+}
+
+test "a scale pays for each place" (ballots: List<Ballot>, scale: List<i8>) {
+  order = table_of(ballots).order_by_scale(scale.map(worth => Int(worth)))
+  expect_order(order, model.items(ballots), item => {
+    var points = 0
+    for index, count in model.places(ballots, item) { points += count * (scale.get(index) else 0) }
+    points
+  })
+}
+
+test "on complete lists, the order by points is the Borda count's" {
+  var table = Table<Text>.new()
+  table.add(Ranking.of(["Memphis", "Nashville", "Chattanooga", "Knoxville"], :last, 42))
+  table.add(Ranking.of(["Nashville", "Chattanooga", "Knoxville", "Memphis"], :last, 26))
+  table.add(Ranking.of(["Chattanooga", "Knoxville", "Nashville", "Memphis"], :last, 15))
+  table.add(Ranking.of(["Knoxville", "Chattanooga", "Nashville", "Memphis"], :last, 17))
+
+  borda = table.order_by_scale([3, 2, 1, 0])
+  expect borda.tiers == [["Nashville"], ["Chattanooga"], ["Memphis"], ["Knoxville"]]
+  expect borda.points["Nashville"] == 194 and borda.points["Knoxville"] == 107
+  expect table.order_by_points().tiers == borda.tiers
+}
+
+test "points are exact at the largest weight and scale" {
+  most = Int.max_value()
+  var table = Table<Int>.new()
+  table.add(Ranking.of([1, 2, 3], each(:last, :unjudged), most))
+  expect table.order_by_points().points[1] == i128(most) * 2
+
+  scaled = table.order_by_scale([Int.min_value(), most])
+  expect scaled.tiers == [[2], [3], [1]]
+  expect scaled.points[1] == i128(most) * Int.min_value()
+}
