@@ -2,7 +2,7 @@
 
 pub module
 
-part points
+part points, majority
 
 import ./ranking as rankings
 import ./tally { Tally }
@@ -92,6 +92,9 @@ pub fn Table.wins(self, a: Item, b: Item) -> Int {
   if a == b { return 0 }
   @unjudged.above.get(a, b) + @last.above.get(a, b) + @last.named_without(a, b)
 }
+
+// How much more often `a` beat `b` than lost to it. If that's above 0, `a` has a majority over `b`.
+pub fn Table.margin(self, a: Item, b: Item) -> Int { @wins(a, b) - @wins(b, a) }
 
 // How often a ranking named both items and tied them.
 pub fn Table.ties(self, a: Item, b: Item) -> Int { @last.tied(a, b) + @unjudged.tied(a, b) }

@@ -52,3 +52,28 @@ pub fn places(ballots: [Ballot], item: Int) -> List<Int> {
 pub fn margin(ballots: [Ballot], a: Int, b: Int) -> Int {
   wins(ballots, a, b) - wins(ballots, b, a)
 }
+
+// Whether a chain leads from one item to another, with every margin at least `least`.
+pub fn has_chain(margins: [List<Int>], from: Int, to: Int, least: Int) -> Bool {
+  var reached = all_items.filter(next => margins[from][next] >= least)
+  for _ in all_items {
+    reached = all_items.filter(next => {
+      reached.has(next) or reached.any(item => margins[item][next] >= least)
+    })
+  }
+
+  reached.has(to)
+}
+
+pub fn margins(ballots: [Ballot]) -> List<List<Int>> {
+  named = items(ballots)
+  all_items.map(a => {
+    all_items.map(b => if named.has(a) and named.has(b) { margin(ballots, a, b) } else { 0 })
+  })
+}
+
+pub fn strength(margins: [List<Int>], from: Int, to: Int) -> Int {
+  var strength = 0
+  while has_chain(margins, from, to, strength + 1) { strength += 1 }
+  strength
+}
