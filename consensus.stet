@@ -2,7 +2,7 @@
 
 pub module
 
-part points, majority
+part points, majority, pairs
 
 import ./ranking as rankings
 import ./tally { Tally }

@@ -1,6 +1,6 @@
 // A slow, plain model, which keeps every list and reads the answers off them. Only `ranking` and
 // `table_of` call the package.
-import consensus { Omitted, Ranking, Table }
+import consensus { HeadToHead, Omitted, Ranking, Table }
 
 // With so few items, grades and weights, generated lists often overlap, tie and go round in
 // circles.
@@ -76,4 +76,14 @@ pub fn strength(margins: [List<Int>], from: Int, to: Int) -> Int {
   var strength = 0
   while has_chain(margins, from, to, strength + 1) { strength += 1 }
   strength
+}
+
+pub fn head_to_head(ballots: [Ballot], first: Int, second: Int) -> HeadToHead<Int> {
+  HeadToHead {
+    first,
+    second,
+    wins: wins(ballots, first, second),
+    losses: wins(ballots, second, first),
+    ties: ties(ballots, first, second),
+  }
 }

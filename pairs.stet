@@ -1,0 +1,74 @@
+// Reports on pairs of items.
+part of consensus
+
+import sorted
+
+// How often `first` beat `second`, lost to it and tied with it.
+pub data HeadToHead<Item> { first: Item, second: Item, wins: Int, losses: Int, ties: Int }
+
+pub fn Table.head_to_head(self, first: Item, second: Item) -> HeadToHead<Item> {
+  HeadToHead {
+    first,
+    second,
+    wins: @wins(first, second),
+    losses: @wins(second, first),
+    ties: @ties(first, second),
+  }
+}
+
+// The pairs whose wins, losses and ties add up to less than `fewer_than`, least compared first. Two
+// items that a ranking omits aren't compared by it, even if they count as last.
+pub fn Table.rarely_compared(self, fewer_than: Int, limit: Size? = none) -> List<HeadToHead<Item>> {
+  items = @items()
+  var found = List<(Int, Size, Size)>()
+  for a in 0..items.size {
+    for b in a + 1..items.size {
+      compared =
+        i128(@wins(items[a], items[b])) + @wins(items[b], items[a]) + @ties(items[a], items[b])
+      if compared < fewer_than { offer(edit found, (Int(compared), a, b), limit) }
+    }
+  }
+
+  least(found, limit).map(((_, a, b)) => @head_to_head(items[a], items[b]))
+}
+
+// Where the rankings most oppose an order, which is given as its tiers. In each pair, `first` is
+// the item that the order prefers, or in a tie, the one that won more often, so `losses` is the
+// dissent.
+//
+// Majorities that the order overrules come first, by their margin. The rest are by most dissent,
+// and then by least support. Pairs with no dissent are left out.
+pub fn Table.disagreements(self, tiers: [List<Item>], limit: Size? = none) -> List<HeadToHead<Item>>
+    fails Repeated<Item> {
+  places = rankings.places_in(tiers)
+  items = places.keys()
+  var found = List<(Int, Int, Int, Size, Size)>()
+  for a in 0..items.size {
+    for b in a + 1..items.size {
+      wins = @wins(items[a], items[b])
+      losses = @wins(items[b], items[a])
+      is_flipped = places.value_at(a) == places.value_at(b) and losses > wins
+      (first, second, support, dissent) = if is_flipped {
+        (b, a, losses, wins)
+      } else {
+        (a, b, wins, losses)
+      }
+
+      if dissent > 0 {
+        offer(edit found, (min(support - dissent, 0), -dissent, support, first, second), limit)
+      }
+    }
+  }
+
+  least(found, limit).map(((_, _, _, a, b)) => @head_to_head(items[a], items[b]))
+}
+
+// Drops hopeless candidates as it goes, so that a short report on many items needs little memory.
+fn offer<T: Ordered + Copy + Owned>(edit found: List<T>, take candidate: T, limit: Size?) {
+  found.push(candidate)
+  if limit is some(most) and found.size / 2 > most { found = least(found, most) }
+}
+
+fn least<T: Ordered + Copy + Owned>(found: [T], limit: Size?) -> List<T> {
+  sorted.smallest(found, limit else found.size, (a, b) => a < b)
+}

@@ -1,0 +1,77 @@
+import consensus { HeadToHead, Ranking, Repeated, Table }
+import ./model { Ballot, table_of }
+
+type Few = Int where 0 <= it <= 16
+
+// Each pair of these items, both ways round.
+fn all_pairs(ballots: [Ballot], items: [Int]) -> List<HeadToHead<Int>> {
+  items.flat_map(a => items.filter(b => b != a).map(b => model.head_to_head(ballots, a, b)))
+}
+
+fn compared(pair: HeadToHead<Int>) -> Int { pair.wins + pair.losses + pair.ties }
+
+test "rarely compared pairs are all found, rarest first" (
+  ballots: List<Ballot>,
+  fewer_than: Few,
+  limit: Few,
+) {
+  expected = all_pairs(ballots, model.items(ballots))
+    .filter(pair => pair.first < pair.second and compared(pair) < fewer_than)
+    .sorted_by(pair => compared(pair))
+
+  table = table_of(ballots)
+  expect table.rarely_compared(fewer_than) == expected
+  expect table.rarely_compared(fewer_than, limit) == expected.first_items(limit)
+}
+
+test "a tie is a comparison, and being omitted together isn't" {
+  var table = Table<Text>.new()
+  table.add(Ranking.with_ties([["a", "b"]], :last))
+  table.add(Ranking.of(["c"], :unjudged))
+  table.add(Ranking.of(["d"], :unjudged))
+  expect table.rarely_compared(1).map(pair => (pair.first, pair.second)) == [("c", "d")]
+}
+
+test "disagreements are all found, strongest first" (
+  ballots: List<Ballot>,
+  order: Ballot,
+  limit: Few,
+) {
+  grades = order.grades
+  tiers = [5, 4, 3, 2, 1].map(grade => model.all_items.filter(item => grades[item] == grade))
+  items = tiers.flat_map(tier => tier)
+  expected = all_pairs(ballots, items)
+    .filter(pair => pair.losses > 0)
+    .filter(
+      pair => (grades[pair.first], pair.wins, -pair.first)
+        > (grades[pair.second], pair.losses, -pair.second)
+    )
+    .sorted_by(pair => (-max(pair.losses - pair.wins, 0), -pair.losses, pair.wins))
+
+  table = table_of(ballots)
+  expect table.disagreements(tiers) == expected
+  expect table.disagreements(tiers, limit) == expected.first_items(limit)
+}
+
+test "the strongest disagreement is the majority that the order overrules" {
+  var table = Table<Text>.new()
+  table.add(Ranking.of(["a", "b"], :unjudged, 30))
+  table.add(Ranking.of(["b", "a"], :unjudged, 20))
+  table.add(Ranking.of(["b", "c"], :unjudged, 5))
+  table.add(Ranking.of(["c", "a"], :unjudged, 2))
+
+  expect table.disagreements(table.order_by_majority().tiers) == [
+    HeadToHead { first: "a", second: "c", wins: 0, losses: 2, ties: 0 },
+    HeadToHead { first: "a", second: "b", wins: 30, losses: 20, ties: 0 },
+  ]
+}
+
+test "an order that repeats an item is refused" {
+  expect Table<Int>.new().disagreements([[1], [2, 1]]) fails Repeated { item: 1 }
+}
+
+test "a limit may be as large as a Size" {
+  var table = Table<Int>.new()
+  table.add(Ranking.of([1, 2], :last))
+  expect table.rarely_compared(Int.max_value(), limit: 1 << 56).size == 1
+}
