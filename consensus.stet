@@ -2,7 +2,7 @@
 
 pub module
 
-part points, majority, pairs
+part points, majority, pairs, circles
 
 import ./ranking as rankings
 import ./tally { Tally }
