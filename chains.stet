@@ -1,21 +1,39 @@
 // The Schulze method, on items that are numbered from 0. A chain is as strong as its weakest link.
 
 // Given the strength of the link from each item to each other, or 0 where there's none, returns the
-// strength of the strongest chain. This is the Floyd-Warshall algorithm.
-pub fn strongest(take links: List<List<Int>>) -> List<List<Int>> {
-  var chains = take links
-  for via in 0..chains.size {
-    onward = copy chains[via]
-    for from in 0..chains.size {
-      strength = chains[from][via]
-      if strength > 0 { extend(edit chains[from], strength, onward) }
+// strength of the strongest chain.
+//
+// This is the Floyd-Warshall algorithm. It takes the items that a chain may pass through a batch at
+// a time, so that a large matrix is read from memory once for each batch, and not for each item.
+pub fn strongest(links: [List<Int>], batch_size: Size = 16) -> List<List<Int>> {
+  require batch_size > 0
+
+  var chains = copy links, start = 0
+  while start < links.size {
+    end = min(start + batch_size, links.size)
+    var batch = List<List<Int>>()
+    for via in start..end {
+      var onward = copy chains[via]
+      pass_through(edit onward, start, batch)
+      batch.push(onward)
     }
+
+    for from in 0..links.size { pass_through(edit chains[from], start, batch) }
+    start = end
   }
 
   chains
 }
 
-// Strengthens one item's chains with those that reach another item and go on from there.
+// Lets one item's chains pass through each item of a batch. The batch has those items' own chains,
+// and its first item is `start`.
+fn pass_through(edit row: [Int], start: Size, batch: [List<Int>]) {
+  for offset, onward in batch {
+    strength = row[start + offset]
+    if strength > 0 { extend(edit row, strength, onward) }
+  }
+}
+
 simd fn extend(edit row: [Int], strength: Int, onward: [Int]) {
   require row.size == onward.size
 

@@ -94,7 +94,10 @@ pub fn Table.wins(self, a: Item, b: Item) -> Int {
 }
 
 // How much more often `a` beat `b` than lost to it. If that's above 0, `a` has a majority over `b`.
-pub fn Table.margin(self, a: Item, b: Item) -> Int { @wins(a, b) - @wins(b, a) }
+pub fn Table.margin(self, a: Item, b: Item) -> Int {
+  // The orders ask this of every pair, and it takes half the lookups of subtracting the wins.
+  @unjudged.lead(a, b) + (@last.lead(a, b) + (@last.named.get(a) - @last.named.get(b)))
+}
 
 // How often a ranking named both items and tied them.
 pub fn Table.ties(self, a: Item, b: Item) -> Int { @last.tied(a, b) + @unjudged.tied(a, b) }

@@ -24,6 +24,9 @@ pub fn Tally.tied(self, a: Item, b: Item) -> Int {
   if a < b { @level.get(a, b) } else { @level.get(b, a) }
 }
 
+// Of the weight that names both items, how much more puts `a` above `b` than below it.
+pub fn Tally.lead(self, a: Item, b: Item) -> Int { @above.get(a, b) - @above.get(b, a) }
+
 // The weight that names `a` and omits `b`, which is another item.
 pub fn Tally.named_without(self, a: Item, b: Item) -> Int {
   @named.get(a) - @above.get(a, b) - @above.get(b, a) - @tied(a, b)

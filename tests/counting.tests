@@ -12,6 +12,7 @@ test "a table's counts are those of its lists" (ballots: List<Ballot>) {
     expect table.places(a) == if items.has(a) { model.places(ballots, a) } else { none }
     for b in model.all_items {
       expect table.wins(a, b) == model.wins(ballots, a, b)
+      expect table.margin(a, b) == model.margin(ballots, a, b)
       expect table.ties(a, b) == model.ties(ballots, a, b)
     }
   }
