@@ -2,7 +2,7 @@
 
 pub module
 
-part points, majority, pairs, circles
+part points, majority, pairs, circles, saving
 
 import ./ranking as rankings
 import ./tally { Tally }

@@ -42,3 +42,13 @@ pub fn Grid.merge(edit self, other: Grid<A, B>) {
     if row.nonzero.is_empty() { @rows.swap_remove(a) }
   }
 }
+
+// The counts that aren't zero, in no particular order.
+pub fn Grid.cells(self) -> List<(A, B, Int)> {
+  var cells = List<(A, B, Int)>()
+  for a, row in @rows {
+    for b, count in row.nonzero { cells.push((a, b, count)) }
+  }
+
+  cells
+}

@@ -84,3 +84,57 @@ pub fn Tally.merge(edit self, other: Tally<Item>) {
   @above.merge(other.above)
   @level.merge(other.level)
 }
+
+// A tally as it's written out. Each item is given as its index in a list that's saved beside this.
+pub data SavedTally {
+  weight: Int,
+  placed: List<(Int, Int, Int)>,  // An item, a place and a count.
+  above: List<(Int, Int, Int)>,   // Two items and a count.
+  level: List<(Int, Int, Int)>,
+}
+
+// The entries are sorted, so that equal tallies are written alike.
+pub fn Tally.save(self, indexes: Map<Item, Int>) -> SavedTally {
+  SavedTally {
+    weight: @weight,
+    placed: @placed.cells()
+      .map(((item, place, count)) => (indexes[item], Int(place), count))
+      .sorted(),
+    above: @above.cells().map(((a, b, count)) => (indexes[a], indexes[b], count)).sorted(),
+    level: @level.cells().map(((a, b, count)) => (indexes[a], indexes[b], count)).sorted(),
+  }
+}
+
+// Returns none if any count, stored or implied, would be negative.
+pub fn Tally.load(saved: SavedTally, items: [Item]) -> Tally<Item>? {
+  if saved.weight < 0 { return none }
+  var tally = Tally<Item> { ..Tally<Item>.new(), weight: saved.weight }
+
+  for (index, place, count) in saved.placed {
+    item = try items.get(index)
+    if place < 1 or count < 0 or count > tally.omitting(item) { return none }
+    tally.placed.add(item, try Size.of(place), count)
+    tally.named.add(item, count)
+  }
+
+  for (first, second, count) in saved.above {
+    a = try items.get(first)
+    b = try items.get(second)
+    if a == b or not tally.has_room_for_pair(a, b, count) { return none }
+    tally.above.add(a, b, count)
+  }
+
+  for (first, second, count) in saved.level {
+    a = try items.get(first)
+    b = try items.get(second)
+    if not (a < b) or not tally.has_room_for_pair(a, b, count) { return none }
+    tally.level.add(a, b, count)
+  }
+
+  tally
+}
+
+// Two items can't be named together more often than either is named.
+fn Tally.has_room_for_pair(self, a: Item, b: Item, count: Int) -> Bool {
+  0 <= count <= min(@named_without(a, b), @named_without(b, a))
+}

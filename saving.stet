@@ -1,0 +1,30 @@
+// Lets a table be written as JSON or bytes, so that it can be kept, or merged somewhere else.
+part of consensus
+
+import bytes { Bytes }
+import json { Json }
+
+pub type SavedTally = tally.SavedTally
+
+pub data SavedTable<Item> { items: List<Item>, last: SavedTally, unjudged: SavedTally }
+
+pub SavedTable<Item: Json> is Json
+pub SavedTable<Item: Bytes<For>> is Bytes
+
+pub Table<Item> is StandIn {
+  fn stand_in(self) -> SavedTable<Item> {
+    items = @items()
+    var indexes = Map<Item, Int>()
+    for index, item in items { indexes[item] = index }
+    SavedTable { items, last: @last.save(indexes), unjudged: @unjudged.save(indexes) }
+  }
+
+  rejection = "must have counts that agree with each other"
+
+  fn from_stand_in(take saved: SavedTable<Item>) -> Table<Item>? {
+    last = try Tally.load(saved.last, saved.items)
+    unjudged = try Tally.load(saved.unjudged, saved.items)
+    if last.weight > Int.max_value() - unjudged.weight { return none }
+    Table { last, unjudged }
+  }
+}

@@ -1,0 +1,43 @@
+import bytes
+import consensus { Ranking, Table }
+import json
+import ./model { Ballot, table_of }
+
+test "a table reads back as it was written" (ballots: List<Ballot>) {
+  table = table_of(ballots)
+  expect json.decode<Table<Int>>(json.encode(table)) == table
+  expect bytes.try_decode<Table<Int>>(bytes.encode(table)) == table
+}
+
+test "equal tables are written alike" (ballots: List<Ballot>) {
+  expect json.encode(table_of(ballots)) == json.encode(table_of(ballots.reversed()))
+}
+
+const sample = `{"items":["a","b","c"],`
+  + `"last":{"weight":2,"placed":[[0,2,2],[1,2,2],[2,1,2]],"above":[[2,0,2],[2,1,2]],"level":[[0,1,2]]},`
+  + `"unjudged":{"weight":0,"placed":[],"above":[],"level":[]}}`
+
+test "the format stays as it is, since users have saved tables in it" {
+  var table = Table<Text>.new()
+  table.add(Ranking.with_ties([["c"], ["b", "a"]], :last, 2))
+  expect json.encode(table) == sample
+}
+
+test "counts that contradict each other are refused" {
+  (good, bad) = each(
+    (`"weight":2`, `"weight":1`),
+    (`"weight":0`, `"weight":-1`),
+    (`"weight":0`, `"weight":9223372036854775806`),
+    ("[0,2,2]", "[3,2,2]"),
+    ("[0,2,2]", "[0,0,2]"),
+    ("[0,2,2]", "[0,2,1]"),
+    ("[2,0,2]", "[2,0,3]"),
+    ("[2,0,2]", "[2,0,-1]"),
+    ("[2,0,2]", "[2,2,1]"),
+    ("[2,0,2]", "[2,0,2],[0,2,1]"),
+    ("[0,1,2]", "[1,0,2]"),
+  )
+
+  expect json.try_decode<Table<Text>>(sample) is not none
+  expect json.try_decode<Table<Text>>(sample.replace(good, bad)) is none
+}
