@@ -7,18 +7,33 @@
 // a time, so that a large matrix is read from memory once for each batch, and not for each item.
 pub fn strongest(links: [List<Int>], batch_size: Size = 16) -> List<List<Int>> {
   require batch_size > 0
+  proved require is_square(links)
+  claim result.size == links.size
+  claim every from in 0..links.size { are_chains(links, from, result[from], links.size) }
 
   var chains = copy links, start = 0
   while start < links.size {
+    invariant 0 <= start <= links.size and chains.size == links.size
+    invariant every from in 0..links.size { are_chains(links, from, chains[from], start) }
+
     end = min(start + batch_size, links.size)
     var batch = List<List<Int>>()
     for via in start..end {
+      invariant batch.size == via - start and is_batch(links, start, batch)
+
       var onward = copy chains[via]
-      pass_through(edit onward, start, batch)
+      pass_through(edit onward, start, batch, proof_only(links), proof_only(via))
       batch.push(onward)
     }
 
-    for from in 0..links.size { pass_through(edit chains[from], start, batch) }
+    for from in 0..links.size {
+      invariant chains.size == links.size
+      invariant every i in 0..from { are_chains(links, i, chains[i], end) }
+      invariant every i in from..links.size { are_chains(links, i, chains[i], start) }
+
+      pass_through(edit chains[from], start, batch, proof_only(links), proof_only(from))
+    }
+
     start = end
   }
 
@@ -27,15 +42,30 @@ pub fn strongest(links: [List<Int>], batch_size: Size = 16) -> List<List<Int>> {
 
 // Lets one item's chains pass through each item of a batch. The batch has those items' own chains,
 // and its first item is `start`.
-fn pass_through(edit row: [Int], start: Size, batch: [List<Int>]) {
+fn pass_through(
+  edit row: [Int],
+  start: Size,
+  batch: [List<Int>],
+  links: ProofOnly<List<List<Int>>>,
+  from: ProofOnly<Int>,
+) {
+  proved require is_square(links) and is_batch(links, start, batch)
+  proved require are_chains(links, from, row, start)
+  claim are_chains(links, from, row, start + batch.size)
+
   for offset, onward in batch {
+    invariant are_chains(links, from, row, start + offset)
+
+    spec before = row
     strength = row[start + offset]
     if strength > 0 { extend(edit row, strength, onward) }
+    proof one_more_item(links, from, before, start + offset, onward, row)
   }
 }
 
 simd fn extend(edit row: [Int], strength: Int, onward: [Int]) {
   require row.size == onward.size
+  claim every to in 0..row.size { row[to] == max((old row)[to], min(strength, onward[to])) }
 
   for to in 0..row.size { row[to] = max(row[to], min(strength, onward[to])) }
 }
@@ -56,8 +86,25 @@ pub fn tiers(chains: [List<Int>], order: [Int]) -> List<List<Int>> {
 
 // A tier takes in everything up to the last item that one of its members isn't ahead of.
 fn tier_end(chains: [List<Int>], order: [Int], start: Size) -> Size {
+  require start < order.size
+  claim start < result <= order.size
+  claim every i in start..result {
+    every j in result..order.size { is_ahead(chains, order[i], order[j]) }
+  }
+
+  claim if every j in start + 1..order.size { is_ahead(chains, order[start], order[j]) } {
+    result == start + 1
+  }
+
   var member = start, end = start + 1
   while member < end {
+    invariant start <= member <= end <= order.size
+    invariant every i in start..member {
+      every j in end..order.size { is_ahead(chains, order[i], order[j]) }
+    }
+
+    decreases order.size - member
+
     for later in end..order.size {
       if not is_ahead(chains, order[member], order[later]) { end = later + 1 }
     }
@@ -66,4 +113,72 @@ fn tier_end(chains: [List<Int>], order: [Int], start: Size) -> Size {
   }
 
   end
+}
+
+pub spec fn is_square(links: [List<Int>]) -> Bool {
+  every from in 0..links.size {
+    links[from].size == links.size and every to in 0..links.size { links[from][to] >= 0 }
+  }
+}
+
+// A row has the strongest chains from one item, at least of those that pass only through the items
+// below `done`.
+pub spec fn are_chains(links: [List<Int>], from: Int, row: [Int], done: Int) -> Bool {
+  opaque
+  is_square(links)
+    and 0 <= from < links.size
+    and 0 <= done <= links.size
+    and row.size == links.size
+    and misses_no_chain(links, from, row, done)
+    and invents_no_chain(links, from, row)
+}
+
+// Each link is a chain, and so is a chain with a link added to its end.
+pub spec fn misses_no_chain(links: [List<Int>], from: Int, row: [Int], done: Int) -> Bool {
+  (every to in 0..row.size { row[to] >= links[from][to] }) and every via in 0..done {
+    every to in 0..row.size { row[to] >= min(row[via], links[via][to]) }
+  }
+}
+
+// A chain that leaves a group of items is no stronger than the strongest link that does.
+pub spec fn invents_no_chain(links: [List<Int>], from: Int, row: [Int]) -> Bool {
+  every fence: Fence {
+    if fence.holds(links) and fence.inside[from] {
+      every to in 0..row.size { fence.inside[to] or row[to] <= fence.strength }
+    }
+  }
+}
+
+pub data Fence { inside: List<Bool>, strength: Int }
+
+// No link that leaves the group is stronger than the fence.
+pub spec fn Fence.holds(self, links: [List<Int>]) -> Bool {
+  @inside.size == links.size and every from in 0..links.size {
+    every to in 0..links.size {
+      not @inside[from] or @inside[to] or links[from][to] <= @strength
+    }
+  }
+}
+
+spec fn is_batch(links: [List<Int>], start: Int, batch: [List<Int>]) -> Bool {
+  every offset in 0..batch.size {
+    are_chains(links, start + offset, batch[offset], start + offset)
+  }
+}
+
+proof fn one_more_item(
+  links: [List<Int>],
+  from: Int,
+  row: [Int],
+  via: Int,
+  onward: [Int],
+  next: [Int],
+) {
+  require are_chains(links, from, row, via), are_chains(links, via, onward, via)
+  require next.size == row.size
+  require every to in 0..row.size { next[to] == max(row[to], min(row[via], onward[to])) }
+  claim are_chains(links, from, next, via + 1)
+
+  prove misses_no_chain(links, from, next, via + 1)
+  prove invents_no_chain(links, from, next)
 }

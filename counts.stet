@@ -3,24 +3,36 @@
 
 // A count for each key.
 pub type Counts<K: Key + Copy + Owned> { pub readonly nonzero: Map<K, Int> }
+  claim every _, count in @nonzero { count != 0 }
 
-pub fn Counts.new() -> Counts<K> { Counts { nonzero: Map() } }
+pub fn Counts.new() -> Counts<K> {
+  claim result.nonzero.is_empty()
+
+  Counts { nonzero: Map() }
+}
 
 pub fn Counts.get(self, key: K) -> Int { @nonzero.get(key) else 0 }
 
 // A negative amount takes away.
 pub fn Counts.add(edit self, key: K, amount: Int) {
+  claim every k: K {
+    @get(k) == (old self).get(k) + if k == key { amount } else { 0 }
+  }
+
   edit count = @nonzero.get_or_insert(key, 0)
   count += amount
   if count == 0 { @nonzero.swap_remove(key) }
 }
 
 pub fn Counts.merge(edit self, other: Counts<K>) {
+  claim every k: K { @get(k) == (old self).get(k) + other.get(k) }
+
   for key, count in other.nonzero { @add(key, count) }
 }
 
 // A count for each pair of keys.
 pub type Grid<A: Key + Copy + Owned, B: Key + Copy + Owned> { pub readonly rows: Map<A, Counts<B>> }
+  claim every _, row in @rows { not row.nonzero.is_empty() }
 
 pub fn Grid.new() -> Grid<A, B> { Grid { rows: Map() } }
 
@@ -30,13 +42,29 @@ pub fn Grid.get(self, a: A, b: B) -> Int {
 
 // A negative amount takes away.
 pub fn Grid.add(edit self, a: A, b: B, amount: Int) {
+  claim every x: A {
+    every y: B {
+      @get(x, y) == (old self).get(x, y) + if x == a and y == b { amount } else { 0 }
+    }
+  }
+
   edit row = @rows.get_or_insert(a, Counts.new())
   row.add(b, amount)
   if row.nonzero.is_empty() { @rows.swap_remove(a) }
 }
 
 pub fn Grid.merge(edit self, other: Grid<A, B>) {
+  claim every x: A {
+    every y: B { @get(x, y) == (old self).get(x, y) + other.get(x, y) }
+  }
+
   for a, other_row in other.rows {
+    invariant every x: A {
+      every y: B {
+        @get(x, y) == (old self).get(x, y) + if _rest.has(x) { 0 } else { other.get(x, y) }
+      }
+    }
+
     edit row = @rows.get_or_insert(a, Counts.new())
     row.merge(other_row)
     if row.nonzero.is_empty() { @rows.swap_remove(a) }
@@ -51,4 +79,42 @@ pub fn Grid.cells(self) -> List<(A, B, Int)> {
   }
 
   cells
+}
+
+pub proof fn same_counts<K: Key + Copy + Owned>(a: Counts<K>, b: Counts<K>) {
+  require every k: K { a.get(k) == b.get(k) }
+  claim a == b
+}
+
+pub proof fn same_grids<A: Key + Copy + Owned, B: Key + Copy + Owned>(
+  a: Grid<A, B>,
+  b: Grid<A, B>,
+) {
+  require every x: A {
+    every y: B { a.get(x, y) == b.get(x, y) }
+  }
+
+  claim a == b
+
+  prove every x: A {
+    if a.rows.has(x) { b.rows.has(x) }
+  } by {
+    if a.rows.get(x) is some(row) { prove a.get(x, row.nonzero.key_at(0)) != 0 }
+  }
+
+  prove every x: A {
+    if b.rows.has(x) { a.rows.has(x) }
+  } by {
+    if b.rows.get(x) is some(row) { prove b.get(x, row.nonzero.key_at(0)) != 0 }
+  }
+
+  prove every x: A {
+    if a.rows.has(x) { a.rows[x] == b.rows[x] }
+  } by {
+    prove every y: B {
+      a.rows[x].get(y) == a.get(x, y) and b.rows[x].get(y) == b.get(x, y)
+    }
+
+    same_counts(a.rows[x], b.rows[x])
+  }
 }

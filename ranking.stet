@@ -49,3 +49,16 @@ pub fn places_in<Item: Key + Copy + Owned>(tiers: [List<Item>]) -> Map<Item, Siz
 
   places
 }
+
+// Whether a ranking names both items, and gives `a` the better place.
+pub spec fn is_above<Item: Key + Copy + Owned>(places: Map<Item, Size>, a: Item, b: Item) -> Bool {
+  places.has(a) and places.has(b) and places[a] < places[b]
+}
+
+pub spec fn is_level<Item: Key + Copy + Owned>(places: Map<Item, Size>, a: Item, b: Item) -> Bool {
+  a != b and places.has(a) and places.has(b) and places[a] == places[b]
+}
+
+pub spec fn Ranking.prefers(self, a: Item, b: Item) -> Bool {
+  if @places.has(b) { is_above(@places, a, b) } else { @places.has(a) and @omitted == :last }
+}

@@ -2,7 +2,7 @@
 // omit isn't stored, so it doesn't matter when an item first turns up.
 
 import ./counts { Counts, Grid }
-import ./ranking { Ranking }
+import ./ranking { Ranking, is_above, is_level }
 
 // Each count is the total weight of the rankings that it describes.
 pub type Tally<Item: Key + Ordered + Copy + Owned> {
@@ -10,12 +10,31 @@ pub type Tally<Item: Key + Ordered + Copy + Owned> {
   pub readonly named: Counts<Item>,
   pub readonly placed: Grid<Item, Size>,
   pub readonly above: Grid<Item, Item>,
-  level: Grid<Item, Item>,  // Each pair is stored once, with its lesser item first.
+  pub readonly level: Grid<Item, Item>,  // Each pair is stored once, with its lesser item first.
 }
+  // No count is negative, whether it's stored or implied.
+  claim @weight >= 0
+  claim every a: Item {
+    0 <= @named.get(a) <= @weight and @above.get(a, a) == 0 and @level.get(a, a) == 0
+  }
+  claim every a: Item {
+    every place: Size { @placed.get(a, place) >= 0 }
+  }
+  claim every a: Item {
+    every b: Item {
+      @above.get(a, b) >= 0
+        and @level.get(a, b) >= 0
+        and (a < b or @level.get(a, b) == 0)
+        and @above.get(a, b) + @above.get(b, a) + @level.get(a, b) + @level.get(b, a)
+          <= @named.get(a)
+    }
+  }
 
 Tally is Equal
 
 pub fn Tally.new() -> Tally<Item> {
+  claim result.weight == 0
+
   Tally { weight: 0, named: Counts.new(), placed: Grid.new(), above: Grid.new(), level: Grid.new() }
 }
 
@@ -35,21 +54,79 @@ pub fn Tally.named_without(self, a: Item, b: Item) -> Int {
 // The weight that omits an item.
 pub fn Tally.omitting(self, item: Item) -> Int { @weight - @named.get(item) }
 
-pub fn Tally.add(edit self, ranking: Ranking<Item>) { @count(ranking.places, ranking.weight) }
+pub fn Tally.add(edit self, ranking: Ranking<Item>) {
+  claim @is_plus(old self, ranking.places, ranking.weight)
+
+  @count(ranking.places, ranking.weight)
+}
 
 // Returns false, and changes nothing, if the counts show that the ranking isn't among them.
 pub fn Tally.withdraw(edit self, ranking: Ranking<Item>) -> Bool {
+  claim result == (old self).could_hold(ranking.places, ranking.weight)
+  claim if result {
+    @is_plus(old self, ranking.places, -ranking.weight)
+  } else {
+    identical(self, old self)
+  }
+
   if not @covers(ranking.places, ranking.weight) { return false }
   @count(ranking.places, -ranking.weight)
   true
 }
 
 fn Tally.count(edit self, places: Map<Item, Size>, amount: Int) {
+  proved require amount >= 0 or @could_hold(places, -amount)
+  claim @is_plus(old self, places, amount)
+
   @weight += amount
   for a, place in places {
+    invariant every x: Item {
+      @named.get(x) == (old @named).get(x) + share(places.has(x) and not _rest.has(x), amount)
+    }
+
+    invariant every x: Item {
+      every p: Size {
+        @placed.get(x, p)
+          == (old @placed).get(x, p) + share(places.get(x) == p and not _rest.has(x), amount)
+      }
+    }
+
+    invariant every x: Item {
+      every y: Item {
+        @above.get(x, y)
+          == (old @above).get(x, y) + share(is_above(places, x, y) and not _rest.has(x), amount)
+      }
+    }
+
+    invariant every x: Item {
+      every y: Item {
+        @level.get(x, y)
+          == (old @level).get(x, y)
+            + share(x < y and is_level(places, x, y) and not _rest.has(x), amount)
+      }
+    }
+
     @named.add(a, amount)
     @placed.add(a, place, amount)
+    spec above = @above
+    spec level = @level
     for b, other_place in places {
+      invariant every x: Item {
+        every y: Item {
+          @above.get(x, y)
+            == above.get(x, y)
+              + share(x == a and is_above(places, x, y) and not _rest.has(y), amount)
+        }
+      }
+
+      invariant every x: Item {
+        every y: Item {
+          @level.get(x, y)
+            == level.get(x, y)
+              + share(x == a and x < y and is_level(places, x, y) and not _rest.has(y), amount)
+        }
+      }
+
       if place < other_place { @above.add(a, b, amount) }
       if place == other_place and a < b { @level.add(a, b, amount) }
     }
@@ -59,6 +136,8 @@ fn Tally.count(edit self, places: Map<Item, Size>, amount: Int) {
 // Whether each count that a ranking adds to is at least its weight. That includes the counts of
 // what it omits, which aren't stored, but mustn't go negative either.
 fn Tally.covers(self, places: Map<Item, Size>, weight: Int) -> Bool {
+  claim result == @could_hold(places, weight)
+
   if @weight < weight { return false }
   for a, place in places {
     if @named.get(a) < weight or @placed.get(a, place) < weight { return false }
@@ -78,6 +157,8 @@ fn Tally.covers(self, places: Map<Item, Size>, weight: Int) -> Bool {
 }
 
 pub fn Tally.merge(edit self, other: Tally<Item>) {
+  claim @is_sum(old self, other)
+
   @weight += other.weight
   @named.merge(other.named)
   @placed.merge(other.placed)
@@ -137,4 +218,60 @@ pub fn Tally.load(saved: SavedTally, items: [Item]) -> Tally<Item>? {
 // Two items can't be named together more often than either is named.
 fn Tally.has_room_for_pair(self, a: Item, b: Item, count: Int) -> Bool {
   0 <= count <= min(@named_without(a, b), @named_without(b, a))
+}
+
+pub spec fn share(applies: Bool, amount: Int) -> Int {
+  if applies { amount } else { 0 }
+}
+
+// This is `before` with a ranking counted `amount` more times.
+pub spec fn Tally.is_plus(self, before: Tally<Item>, places: Map<Item, Size>, amount: Int) -> Bool {
+  @weight == before.weight + amount
+    and (every a: Item {
+      @named.get(a) == before.named.get(a) + share(places.has(a), amount)
+    })
+    and (every a: Item {
+      every place: Size {
+        @placed.get(a, place) == before.placed.get(a, place) + share(places.get(a) == place, amount)
+      }
+    })
+    and every a: Item {
+      every b: Item {
+        @above.get(a, b) == before.above.get(a, b) + share(is_above(places, a, b), amount)
+          and @level.get(a, b)
+            == before.level.get(a, b) + share(a < b and is_level(places, a, b), amount)
+      }
+    }
+}
+
+pub spec fn Tally.is_sum(self, left: Tally<Item>, right: Tally<Item>) -> Bool {
+  @weight == left.weight + right.weight
+    and (every a: Item { @named.get(a) == left.named.get(a) + right.named.get(a) })
+    and (every a: Item {
+      every place: Size {
+        @placed.get(a, place) == left.placed.get(a, place) + right.placed.get(a, place)
+      }
+    })
+    and every a: Item {
+      every b: Item {
+        @above.get(a, b) == left.above.get(a, b) + right.above.get(a, b)
+          and @level.get(a, b) == left.level.get(a, b) + right.level.get(a, b)
+      }
+    }
+}
+
+pub spec fn Tally.could_hold(self, places: Map<Item, Size>, weight: Int) -> Bool {
+  @weight >= weight
+    and (every a, place in places {
+      @named.get(a) >= weight
+        and @placed.get(a, place) >= weight
+        and every b, other_place in places {
+          (place >= other_place or @above.get(a, b) >= weight)
+            and (place != other_place or not (a < b) or @level.get(a, b) >= weight)
+        }
+    })
+    and every b, _ in @named.nonzero {
+      places.has(b)
+        or (@omitting(b) >= weight and every a, _ in places { @named_without(a, b) >= weight })
+    }
 }
