@@ -5,7 +5,7 @@ pub module
 part points, majority, pairs, circles, saving
 
 import ./ranking as rankings
-import ./tally { Tally }
+import ./tally { Tally, share }
 
 pub type Ranking<Item: Key + Copy + Owned> = rankings.Ranking<Item>
 pub type Omitted = rankings.Omitted
@@ -15,9 +15,10 @@ pub type NegativeWeight = rankings.NegativeWeight
 // Counts how often each item beat or tied each other item, and how often it took each place. "How
 // often" is always a total of weights. The rankings themselves aren't kept.
 pub type Table<Item: Key + Ordered + Copy + Owned> {
-  last: Tally<Item>,      // The rankings whose omitted items count as last.
-  unjudged: Tally<Item>,  // The rest.
+  internal readonly last: Tally<Item>,      // The rankings whose omitted items count as last.
+  internal readonly unjudged: Tally<Item>,  // The rest.
 }
+  claim @last.weight + @unjudged.weight <= Int.max_value()
 
 Table is Equal
 
@@ -39,9 +40,21 @@ pub NotInTable is Shown {
   }
 }
 
-pub fn Table.new() -> Table<Item> { Table { last: Tally.new(), unjudged: Tally.new() } }
+pub fn Table.new() -> Table<Item> {
+  claim result.weight() == 0
+  claim every a: Item {
+    every b: Item {
+      result.wins(a, b) == 0 and result.ties(a, b) == 0 and not result.has(a)
+    }
+  }
+
+  Table { last: Tally.new(), unjudged: Tally.new() }
+}
 
 pub fn Table.add(edit self, ranking: Ranking<Item>) fails TooHeavy {
+  claim fails == ((old self).weight() + ranking.weight > Int.max_value())
+  claim if fails { identical(self, old self) } else { @is_plus(old self, ranking, ranking.weight) }
+
   if ranking.weight > Int.max_value() - @weight() { fail TooHeavy {} }
   match ranking.omitted {
     :last => @last.add(ranking)
@@ -53,6 +66,8 @@ pub fn Table.add(edit self, ranking: Ranking<Item>) fails TooHeavy {
 //
 // The table has only counts, so a ranking that was never added is refused only if they rule it out.
 pub fn Table.withdraw(edit self, ranking: Ranking<Item>) fails NotInTable {
+  claim if fails { identical(self, old self) } else { @is_plus(old self, ranking, -ranking.weight) }
+
   is_withdrawn = match ranking.omitted {
     :last => @last.withdraw(ranking)
     :unjudged => @unjudged.withdraw(ranking)
@@ -63,6 +78,17 @@ pub fn Table.withdraw(edit self, ranking: Ranking<Item>) fails NotInTable {
 
 // Adds all that another table has counted. The two needn't have the same items.
 pub fn Table.merge(edit self, other: Table<Item>) fails TooHeavy {
+  claim fails == ((old self).weight() + other.weight() > Int.max_value())
+  claim if fails { identical(self, old self) }
+  claim if succeeds {
+    every a: Item {
+      every b: Item {
+        @wins(a, b) == (old self).wins(a, b) + other.wins(a, b)
+          and @ties(a, b) == (old self).ties(a, b) + other.ties(a, b)
+      }
+    }
+  }
+
   if other.weight() > Int.max_value() - @weight() { fail TooHeavy {} }
   @last.merge(other.last)
   @unjudged.merge(other.unjudged)
@@ -78,6 +104,11 @@ pub fn Table.has(self, item: Item) -> Bool {
 
 // The items that the table's rankings name, in ascending order.
 pub fn Table.items(self) -> List<Item> {
+  claim every item: Item { result.has(item) == @has(item) }
+  claim every j in 0..result.size {
+    every i in 0..j { result[i] != result[j] }
+  }
+
   var items = @last.named.nonzero.keys()
   for item, _ in @unjudged.named.nonzero {
     if not @last.named.nonzero.has(item) { items.push(item) }
@@ -89,12 +120,16 @@ pub fn Table.items(self) -> List<Item> {
 
 // How often `a` beat `b`. An item that no ranking names has been omitted by all of them.
 pub fn Table.wins(self, a: Item, b: Item) -> Int {
+  claim 0 <= result <= @weight()
+
   if a == b { return 0 }
   @unjudged.above.get(a, b) + @last.above.get(a, b) + @last.named_without(a, b)
 }
 
 // How much more often `a` beat `b` than lost to it. If that's above 0, `a` has a majority over `b`.
 pub fn Table.margin(self, a: Item, b: Item) -> Int {
+  claim result == @wins(a, b) - @wins(b, a)
+
   // The orders ask this of every pair, and it takes half the lookups of subtracting the wins.
   @unjudged.lead(a, b) + (@last.lead(a, b) + (@last.named.get(a) - @last.named.get(b)))
 }
@@ -118,4 +153,16 @@ fn Table.times_placed(self, item: Item, place: Size, last_place: Size) -> Int {
 fn Table.item_count(self) -> Size {
   @last.named.nonzero.size
     + @unjudged.named.nonzero.count((item, _) => not @last.named.nonzero.has(item))
+}
+
+// This table has the wins and ties of `before`, with a ranking counted `amount` more times. It's
+// about all items, including those that the table hasn't met.
+pub spec fn Table.is_plus(self, before: Table<Item>, ranking: Ranking<Item>, amount: Int) -> Bool {
+  @weight() == before.weight() + amount and every a: Item {
+    every b: Item {
+      @wins(a, b) == before.wins(a, b) + share(ranking.prefers(a, b), amount)
+        and @ties(a, b)
+          == before.ties(a, b) + share(rankings.is_level(ranking.places, a, b), amount)
+    }
+  }
 }

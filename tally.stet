@@ -245,6 +245,7 @@ pub spec fn Tally.is_plus(self, before: Tally<Item>, places: Map<Item, Size>, am
 }
 
 pub spec fn Tally.is_sum(self, left: Tally<Item>, right: Tally<Item>) -> Bool {
+  opaque
   @weight == left.weight + right.weight
     and (every a: Item { @named.get(a) == left.named.get(a) + right.named.get(a) })
     and (every a: Item {
@@ -261,6 +262,7 @@ pub spec fn Tally.is_sum(self, left: Tally<Item>, right: Tally<Item>) -> Bool {
 }
 
 pub spec fn Tally.could_hold(self, places: Map<Item, Size>, weight: Int) -> Bool {
+  opaque
   @weight >= weight
     and (every a, place in places {
       @named.get(a) >= weight
@@ -274,4 +276,28 @@ pub spec fn Tally.could_hold(self, places: Map<Item, Size>, weight: Int) -> Bool
       places.has(b)
         or (@omitting(b) >= weight and every a, _ in places { @named_without(a, b) >= weight })
     }
+}
+
+pub spec fn Tally.has_same_counts(self, other: Tally<Item>) -> Bool {
+  @weight == other.weight
+    and (every a: Item { @named.get(a) == other.named.get(a) })
+    and (every a: Item {
+      every place: Size { @placed.get(a, place) == other.placed.get(a, place) }
+    })
+    and (every a: Item {
+      every b: Item { @above.get(a, b) == other.above.get(a, b) }
+    })
+    and every a: Item {
+      every b: Item { @level.get(a, b) == other.level.get(a, b) }
+    }
+}
+
+pub proof fn same_tallies<Item: Key + Ordered + Copy + Owned>(a: Tally<Item>, b: Tally<Item>) {
+  require a.has_same_counts(b)
+  claim a == b
+
+  counts.same_counts(a.named, b.named)
+  counts.same_grids(a.placed, b.placed)
+  counts.same_grids(a.above, b.above)
+  counts.same_grids(a.level, b.level)
 }

@@ -1,0 +1,116 @@
+// Laws about several calls. This file is only here for its proofs, and users can't import it.
+import ./consensus { Ranking, Table }
+import ./tally { Tally, same_tallies }
+
+pub fn merges_commute(a: Table<Text>, b: Table<Text>) -> Bool {
+  claim if a.weight() + b.weight() <= Int.max_value() { succeeds and result }
+
+  var left = copy a, right = copy b
+  left.merge(b)
+  right.merge(a)
+  proof same_tables(left, right)
+  left == right
+}
+
+pub fn merges_associate(a: Table<Text>, b: Table<Text>, c: Table<Text>) -> Bool {
+  claim if a.weight() + b.weight() + c.weight() <= Int.max_value() { succeeds and result }
+
+  var left = copy a, right = copy a, rest = copy b
+  left.merge(b)
+  spec both = left
+  left.merge(c)
+  rest.merge(c)
+  right.merge(rest)
+  proof sums_associate(a.last, b.last, c.last, both.last, rest.last, left.last, right.last)
+  proof sums_associate(
+    a.unjudged, b.unjudged, c.unjudged, both.unjudged, rest.unjudged, left.unjudged, right.unjudged,
+  )
+  left == right
+}
+
+// With the two above, this means that it doesn't matter how rankings are ordered or split up.
+pub fn adding_is_merging(table: Table<Text>, ranking: Ranking<Text>) -> Bool {
+  claim if table.weight() + ranking.weight <= Int.max_value() { succeeds and result }
+
+  var added = copy table, merged = copy table, single = Table<Text>.new()
+  spec empty = single
+  added.add(ranking)
+  single.add(ranking)
+  merged.merge(single)
+  proof plus_is_sum(table.last, empty.last, single.last, added.last, merged.last, ranking)
+  proof plus_is_sum(
+    table.unjudged, empty.unjudged, single.unjudged, added.unjudged, merged.unjudged, ranking,
+  )
+  added == merged
+}
+
+// The table may be any at all, so with the laws above, this covers a ranking that was added long
+// ago.
+pub fn withdrawing_undoes_adding(table: Table<Text>, ranking: Ranking<Text>) -> Bool {
+  claim if table.weight() + ranking.weight <= Int.max_value() { succeeds and result }
+
+  var changed = copy table
+  changed.add(ranking)
+  proof added_is_held(changed.last, table.last, ranking)
+  proof added_is_held(changed.unjudged, table.unjudged, ranking)
+  changed.withdraw(ranking)
+  proof same_tables(changed, table)
+  changed == table
+}
+
+proof fn same_tables(a: Table<Text>, b: Table<Text>) {
+  require a.last.has_same_counts(b.last), a.unjudged.has_same_counts(b.unjudged)
+  claim a == b
+
+  same_tallies(a.last, b.last)
+  same_tallies(a.unjudged, b.unjudged)
+}
+
+type Counted = Tally<Text>
+
+proof fn sums_associate(
+  a: Counted,
+  b: Counted,
+  c: Counted,
+  ab: Counted,
+  bc: Counted,
+  left: Counted,
+  right: Counted,
+) {
+  require ab.is_sum(a, b), bc.is_sum(b, c), left.is_sum(ab, c), right.is_sum(a, bc)
+  claim left == right
+
+  same_tallies(left, right)
+}
+
+proof fn plus_is_sum(
+  before: Counted,
+  empty: Counted,
+  single: Counted,
+  added: Counted,
+  merged: Counted,
+  ranking: Ranking<Text>,
+) {
+  require empty.weight == 0, merged.is_sum(before, single)
+  require every a: Text {
+    every place: Size { empty.placed.get(a, place) == 0 }
+  }
+
+  require (identical(single, empty) and identical(added, before))
+    or (single.is_plus(empty, ranking.places, ranking.weight)
+      and added.is_plus(before, ranking.places, ranking.weight))
+  claim added == merged
+
+  prove every a: Text { empty.named.get(a) == 0 }
+  prove every a: Text {
+    every b: Text { empty.above.get(a, b) == 0 and empty.level.get(a, b) == 0 }
+  }
+
+  same_tallies(added, merged)
+}
+
+proof fn added_is_held(after: Counted, before: Counted, ranking: Ranking<Text>) {
+  claim if after.is_plus(before, ranking.places, ranking.weight) {
+    after.could_hold(ranking.places, ranking.weight)
+  }
+}
