@@ -8,7 +8,7 @@
 pub fn strongest(links: [List<Int>], batch_size: Size = 16) -> List<List<Int>> {
   require batch_size > 0
   proved require is_square(links)
-  claim result.size == links.size
+  claim result.size == links.size and is_square(result)
   claim every from in 0..links.size { are_chains(links, from, result[from], links.size) }
 
   var chains = copy links, start = 0
@@ -72,16 +72,91 @@ simd fn extend(edit row: [Int], strength: Int, onward: [Int]) {
 
 pub fn is_ahead(chains: [List<Int>], a: Int, b: Int) -> Bool { chains[a][b] > chains[b][a] }
 
-// Cuts a list of items wherever all that come before are ahead of all that come after.
-pub fn tiers(chains: [List<Int>], order: [Int]) -> List<List<Int>> {
+pub fn count_ahead_of(chains: [List<Int>], item: Int) -> Size {
+  claim (result == 0) == every other in 0..chains.size { not is_ahead(chains, other, item) }
+
+  var count: Size = 0
+  for other in 0..chains.size {
+    if is_ahead(chains, other, item) { count += 1 }
+  }
+
+  count
+}
+
+pub fn count_behind(chains: [List<Int>], item: Int) -> Size {
+  var count: Size = 0
+  for other in 0..chains.size {
+    if is_ahead(chains, item, other) { count += 1 }
+  }
+
+  count
+}
+
+// Lines the items up, and cuts the line wherever all that come before are ahead of all that follow.
+pub fn tiers(chains: [List<Int>]) -> List<List<Int>> {
+  proved require is_square(chains)
+  claim is_permutation(result.flat_map(tier => tier), range_list(0, chains.size))
+  claim every tier in result {
+    every item in tier { 0 <= item < chains.size }
+  }
+
+  claim are_separated(chains, result)
+  claim every winner in 0..chains.size {
+    if leads_all(chains, winner) { result.size > 0 and result[0] == [winner] }
+  }
+
+  order = line_up(chains)
   var tiers = List<List<Int>>(), start = 0
   while start < order.size {
+    invariant 0 <= start <= order.size and tiers.flat_map(tier => tier) == order[..start]
+    invariant every tier in tiers {
+      every item in tier { 0 <= item < chains.size }
+    }
+
+    invariant are_separated(chains, tiers)
+    invariant every tier in tiers {
+      every item in tier {
+        every later in start..order.size { is_ahead(chains, item, order[later]) }
+      }
+    }
+
+    invariant (start == 0) == (tiers.size == 0)
+    invariant if start > 0 and leads_all(chains, order[0]) { tiers[0] == [order[0]] }
+
     end = tier_end(chains, order, start)
     tiers.push(copy order[start..end])
     start = end
   }
 
   tiers
+}
+
+// An item has fewer ahead of it than any item that it's ahead of, so this order follows the chains.
+fn line_up(chains: [List<Int>]) -> List<Int> {
+  proved require is_square(chains)
+  claim is_permutation(result, range_list(0, chains.size)) and result.size == chains.size
+  claim every j in 0..result.size {
+    0 <= result[j] < chains.size and every i in 0..j { result[i] != result[j] }
+  }
+
+  claim every winner in 0..chains.size {
+    if leads_all(chains, winner) { result[0] == winner }
+  }
+
+  ahead = List.filled_by(chains.size, item => count_ahead_of(chains, item))
+  var order = List.filled_by(chains.size, item => Int(item))
+  prove order == range_list(0, chains.size)
+  order.sort_by(item => ahead[item])
+  prove every winner in 0..chains.size {
+    if leads_all(chains, winner) { order[0] == winner }
+  } by {
+    prove ahead[winner] == 0
+    prove order.has(winner)
+    prove 0 <= order[0] < chains.size
+    prove ahead[order[0]] == 0
+  }
+
+  order
 }
 
 // A tier takes in everything up to the last item that one of its members isn't ahead of.
@@ -181,4 +256,36 @@ proof fn one_more_item(
 
   prove misses_no_chain(links, from, next, via + 1)
   prove invents_no_chain(links, from, next)
+}
+
+pub spec fn leads_all(chains: [List<Int>], winner: Int) -> Bool {
+  every other in 0..chains.size { other == winner or is_ahead(chains, winner, other) }
+}
+
+pub spec fn are_separated(chains: [List<Int>], tiers: [List<Int>]) -> Bool {
+  every j in 0..tiers.size {
+    every i in 0..j {
+      every a in tiers[i] {
+        every b in tiers[j] { is_ahead(chains, a, b) }
+      }
+    }
+  }
+}
+
+// No chain leads to an item that no link leads to, so its own links put it ahead.
+pub proof fn unbeaten_leads_all(links: [List<Int>], chains: [List<Int>], winner: Int) {
+  require is_square(links), chains.size == links.size, 0 <= winner < links.size
+  require every from in 0..links.size { are_chains(links, from, chains[from], links.size) }
+  require every other in 0..links.size {
+    other == winner or (links[winner][other] > 0 and links[other][winner] == 0)
+  }
+
+  claim leads_all(chains, winner)
+
+  fence = Fence { inside: range_list(0, links.size).map(item => item != winner), strength: 0 }
+  prove fence.holds(links)
+  prove every other in 0..links.size { other == winner or is_ahead(chains, winner, other) } by {
+    prove invents_no_chain(links, other, chains[other])
+    prove misses_no_chain(links, winner, chains[winner], links.size)
+  }
 }

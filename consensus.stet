@@ -155,6 +155,19 @@ fn Table.item_count(self) -> Size {
     + @unjudged.named.nonzero.count((item, _) => not @last.named.nonzero.has(item))
 }
 
+// Finds each item's index in a list.
+fn numbered<Item: Key + Copy + Owned>(items: [Item]) -> Map<Item, Int> {
+  proved require every j in 0..items.size {
+    every i in 0..j { items[i] != items[j] }
+  }
+
+  claim every number in 0..items.size { result.get(items[number]) == number }
+
+  var numbers = Map<Item, Int>()
+  for number, item in items { numbers[item] = number }
+  numbers
+}
+
 // This table has the wins and ties of `before`, with a ranking counted `amount` more times. It's
 // about all items, including those that the table hasn't met.
 pub spec fn Table.is_plus(self, before: Table<Item>, ranking: Ranking<Item>, amount: Int) -> Bool {

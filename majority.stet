@@ -21,22 +21,113 @@ pub data Standing<Item> { item: Item, best_place: Int, worst_place: Int }
 // The Schulze order, with each majority as strong as its margin. For n items, it takes time in
 // proportion to n^3 and memory in proportion to n^2.
 pub fn Table.order_by_majority(self) -> MajorityOrder<Item> {
+  // An item that beats every other head to head comes first, alone.
+  claim every winner: Item {
+    if @beats_all(winner) { result.tiers.size > 0 and result.tiers[0] == [winner] }
+  }
+
+  // An item is only put in an earlier tier than another if the chains separate them.
+  claim every j in 0..result.tiers.size {
+    every i in 0..j {
+      every a in result.tiers[i] {
+        every b in result.tiers[j] { result.is_ahead(a, b) }
+      }
+    }
+  }
+
+  // The strengths are those of the strongest chains of the table's majorities.
+  spec all = @items()
+  claim every a in 0..all.size {
+    chains.are_chains(@majorities(all), a, result.strengths[a], all.size)
+  }
+
+  claim every a in 0..all.size {
+    every b in 0..all.size { result.strength(all[a], all[b]) == result.strengths[a][b] }
+  }
+
+  // Each item appears once.
+  claim is_permutation(result.tiers.flat_map(tier => tier), @items())
+
   items = @items()
-  strengths = chains.strongest(items.map(a => items.map(b => max(@margin(a, b), 0))))
+  links = @majorities(items)
+  strengths = chains.strongest(links)
+  tiers = chains.tiers(strengths)
 
-  // An item has fewer ahead of it than any item that it's ahead of, so this order follows the
-  // chains.
-  all = List.filled_by(items.size, number => number)
-  ahead = all.map(a => all.count(b => chains.is_ahead(strengths, b, a)))
-  order = all.sorted_by(a => ahead[a])
+  prove every winner in 0..items.size {
+    if @beats_all(items[winner]) { chains.leads_all(strengths, winner) }
+  } by {
+    prove every other in 0..items.size {
+      other == winner or @wins(items[winner], items[other]) > @wins(items[other], items[winner])
+    }
 
-  standings = order.map(a => {
-    behind = all.count(b => chains.is_ahead(strengths, a, b))
-    Standing { item: items[a], best_place: ahead[a] + 1, worst_place: items.size - behind }
-  })
+    chains.unbeaten_leads_all(links, strengths, winner)
+  }
 
-  tiers = chains.tiers(strengths, order).map(tier => tier.map(a => items[a]))
-  MajorityOrder { tiers, standings, numbers: Map.of(all, a => (items[a], a)), strengths }
+  MajorityOrder {
+    tiers: named(tiers, items),
+    standings: tiers.flat_map(
+      tier => tier.map(number => standing(strengths, number, items[number]))
+    ),
+    numbers: numbered(items),
+    strengths,
+  }
+}
+
+// The margin of each item over each other, or 0 where it has no majority.
+fn Table.majorities(self, items: [Item]) -> List<List<Int>> {
+  claim result.size == items.size and chains.is_square(result)
+  claim every a in 0..items.size {
+    every b in 0..items.size {
+      result[a][b] == max(@wins(items[a], items[b]) - @wins(items[b], items[a]), 0)
+    }
+  }
+
+  items.map(a => items.map(b => max(@margin(a, b), 0)))
+}
+
+fn standing<Item: Owned>(strengths: [List<Int>], number: Int, take item: Item) -> Standing<Item> {
+  Standing {
+    item,
+    best_place: 1 + chains.count_ahead_of(strengths, number),
+    worst_place: strengths.size - chains.count_behind(strengths, number),
+  }
+}
+
+fn named<Item: Key + Copy + Owned>(tiers: [List<Int>], items: [Item]) -> List<List<Item>> {
+  proved require every tier in tiers {
+    every number in tier { 0 <= number < items.size }
+  }
+
+  proved require is_permutation(tiers.flat_map(tier => tier), range_list(0, items.size))
+  claim result.size == tiers.size
+  claim every i in 0..tiers.size {
+    result[i].size == tiers[i].size
+      and every at in 0..tiers[i].size { result[i][at] == items[tiers[i][at]] }
+  }
+
+  claim is_permutation(result.flat_map(tier => tier), items)
+
+  var named = List<List<Item>>()
+  for done, tier in tiers {
+    invariant named.size == done
+    invariant every i in 0..done {
+      named[i].size == tiers[i].size
+        and every at in 0..tiers[i].size { named[i][at] == items[tiers[i][at]] }
+    }
+
+    invariant named.flat_map(each => each)
+      == tiers[..done].flat_map(each => each).map(number => items[number])
+
+    named.push(tier.map(number => items[number]))
+  }
+
+  proof permutation_map(
+    tiers.flat_map(tier => tier),
+    range_list(0, items.size),
+    number => items[number],
+  )
+  prove range_list(0, items.size).map(number => items[number]) == items
+  named
 }
 
 // The smallest margin in the strongest chain of majorities from one item to another. It's 0 if no
@@ -46,3 +137,9 @@ pub fn MajorityOrder.strength(self, from: Item, to: Item) -> Int {
 }
 
 pub fn MajorityOrder.is_ahead(self, a: Item, b: Item) -> Bool { @strength(a, b) > @strength(b, a) }
+
+pub spec fn Table.beats_all(self, winner: Item) -> Bool {
+  @has(winner) and every other: Item {
+    other == winner or not @has(other) or @wins(winner, other) > @wins(other, winner)
+  }
+}

@@ -14,8 +14,7 @@ pub SavedTable<Item: Bytes<For>> is Bytes
 pub Table<Item> is StandIn {
   fn stand_in(self) -> SavedTable<Item> {
     items = @items()
-    var indexes = Map<Item, Int>()
-    for index, item in items { indexes[item] = index }
+    indexes = numbered(items)
     SavedTable { items, last: @last.save(indexes), unjudged: @unjudged.save(indexes) }
   }
 
