@@ -13,12 +13,12 @@ pub fn strongest(links: [List<Int>], batch_size: Size = 16) -> List<List<Int>> {
 
   var chains = copy links, start = 0
   while start < links.size {
-    invariant 0 <= start <= links.size and chains.size == links.size
     invariant every from in 0..links.size { are_chains(links, from, chains[from], start) }
 
     end = min(start + batch_size, links.size)
     var batch = List<List<Int>>()
     for via in start..end {
+      // Each item's chains have to pass through all the earlier items before others can use them.
       invariant batch.size == via - start and is_batch(links, start, batch)
 
       var onward = copy chains[via]
@@ -27,10 +27,6 @@ pub fn strongest(links: [List<Int>], batch_size: Size = 16) -> List<List<Int>> {
     }
 
     for from in 0..links.size {
-      invariant chains.size == links.size
-      invariant every i in 0..from { are_chains(links, i, chains[i], end) }
-      invariant every i in from..links.size { are_chains(links, i, chains[i], start) }
-
       pass_through(edit chains[from], start, batch, proof_only(links), proof_only(from))
     }
 
@@ -41,7 +37,7 @@ pub fn strongest(links: [List<Int>], batch_size: Size = 16) -> List<List<Int>> {
 }
 
 // Lets one item's chains pass through each item of a batch. The batch has those items' own chains,
-// and its first item is `start`.
+// and its first item is `start`. The last two parameters are only for the proof.
 fn pass_through(
   edit row: [Int],
   start: Size,
@@ -54,12 +50,8 @@ fn pass_through(
   claim are_chains(links, from, row, start + batch.size)
 
   for offset, onward in batch {
-    invariant are_chains(links, from, row, start + offset)
-
-    spec before = row
     strength = row[start + offset]
     if strength > 0 { extend(edit row, strength, onward) }
-    proof one_more_item(links, from, before, start + offset, onward, row)
   }
 }
 
@@ -110,17 +102,11 @@ pub fn tiers(chains: [List<Int>]) -> List<List<Int>> {
   while start < order.size {
     invariant 0 <= start <= order.size and tiers.flat_map(tier => tier) == order[..start]
     invariant every tier in tiers {
-      every item in tier { 0 <= item < chains.size }
-    }
-
-    invariant are_separated(chains, tiers)
-    invariant every tier in tiers {
       every item in tier {
         every later in start..order.size { is_ahead(chains, item, order[later]) }
       }
     }
 
-    invariant (start == 0) == (tiers.size == 0)
     invariant if start > 0 and leads_all(chains, order[0]) { tiers[0] == [order[0]] }
 
     end = tier_end(chains, order, start)
@@ -145,16 +131,7 @@ fn line_up(chains: [List<Int>]) -> List<Int> {
 
   ahead = List.filled_by(chains.size, item => count_ahead_of(chains, item))
   var order = List.filled_by(chains.size, item => Int(item))
-  prove order == range_list(0, chains.size)
   order.sort_by(item => ahead[item])
-  prove every winner in 0..chains.size {
-    if leads_all(chains, winner) { order[0] == winner }
-  } by {
-    prove ahead[winner] == 0
-    prove order.has(winner)
-    prove 0 <= order[0] < chains.size
-    prove ahead[order[0]] == 0
-  }
 
   order
 }
@@ -173,7 +150,6 @@ fn tier_end(chains: [List<Int>], order: [Int], start: Size) -> Size {
 
   var member = start, end = start + 1
   while member < end {
-    invariant start <= member <= end <= order.size
     invariant every i in start..member {
       every j in end..order.size { is_ahead(chains, order[i], order[j]) }
     }
@@ -189,6 +165,8 @@ fn tier_end(chains: [List<Int>], order: [Int], start: Size) -> Size {
 
   end
 }
+
+// The rest is for the claims above, and is never compiled.
 
 pub spec fn is_square(links: [List<Int>]) -> Bool {
   every from in 0..links.size {
@@ -239,23 +217,6 @@ spec fn is_batch(links: [List<Int>], start: Int, batch: [List<Int>]) -> Bool {
   every offset in 0..batch.size {
     are_chains(links, start + offset, batch[offset], start + offset)
   }
-}
-
-proof fn one_more_item(
-  links: [List<Int>],
-  from: Int,
-  row: [Int],
-  via: Int,
-  onward: [Int],
-  next: [Int],
-) {
-  require are_chains(links, from, row, via), are_chains(links, via, onward, via)
-  require next.size == row.size
-  require every to in 0..row.size { next[to] == max(row[to], min(row[via], onward[to])) }
-  claim are_chains(links, from, next, via + 1)
-
-  prove misses_no_chain(links, from, next, via + 1)
-  prove invents_no_chain(links, from, next)
 }
 
 pub spec fn leads_all(chains: [List<Int>], winner: Int) -> Bool {

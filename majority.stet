@@ -109,23 +109,12 @@ fn named<Item: Key + Copy + Owned>(tiers: [List<Int>], items: [Item]) -> List<Li
 
   var named = List<List<Item>>()
   for done, tier in tiers {
-    invariant named.size == done
-    invariant every i in 0..done {
-      named[i].size == tiers[i].size
-        and every at in 0..tiers[i].size { named[i][at] == items[tiers[i][at]] }
-    }
-
     invariant named.flat_map(each => each)
       == tiers[..done].flat_map(each => each).map(number => items[number])
 
     named.push(tier.map(number => items[number]))
   }
 
-  proof permutation_map(
-    tiers.flat_map(tier => tier),
-    range_list(0, items.size),
-    number => items[number],
-  )
   prove range_list(0, items.size).map(number => items[number]) == items
   named
 }

@@ -62,6 +62,7 @@ proof fn same_tables(a: Table<Text>, b: Table<Text>) {
   require a.last.has_same_counts(b.last), a.unjudged.has_same_counts(b.unjudged)
   claim a == b
 
+  // Each half is equal, so the whole is.
   same_tallies(a.last, b.last)
   same_tallies(a.unjudged, b.unjudged)
 }

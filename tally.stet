@@ -220,6 +220,8 @@ fn Tally.has_room_for_pair(self, a: Item, b: Item, count: Int) -> Bool {
   0 <= count <= min(@named_without(a, b), @named_without(b, a))
 }
 
+// The rest is for the claims above, and is never compiled.
+
 pub spec fn share(applies: Bool, amount: Int) -> Int {
   if applies { amount } else { 0 }
 }
@@ -296,6 +298,7 @@ pub proof fn same_tallies<Item: Key + Ordered + Copy + Owned>(a: Tally<Item>, b:
   require a.has_same_counts(b)
   claim a == b
 
+  // No field stores a zero, so each is decided by its counts.
   counts.same_counts(a.named, b.named)
   counts.same_grids(a.placed, b.placed)
   counts.same_grids(a.above, b.above)
