@@ -150,6 +150,8 @@ fn tier_end(chains: [List<Int>], order: [Int], start: Size) -> Size {
 
   var member = start, end = start + 1
   while member < end {
+    // This is why the loop ends.
+    invariant start <= member <= end <= order.size
     invariant every i in start..member {
       every j in end..order.size { is_ahead(chains, order[i], order[j]) }
     }
