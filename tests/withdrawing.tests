@@ -1,4 +1,5 @@
-import consensus { NotInTable, Ranking, Table }
+import consensus { NotInTable, Omitted, Ranking, Table }
+import json
 import ./model { Ballot, table_of }
 
 type Step = add(Ballot) | withdraw(u8)
@@ -78,4 +79,31 @@ test "withdrawing any list at all either changes nothing or can be undone" (
 
   table.add(stranger.ranking())
   expect table == before
+}
+
+// Generated lists are seldom close enough to get past `withdraw`, so this tries every list of
+// three.
+test "every report still works after lists that were never added are withdrawn" (
+  grades: List<[model.Grade; 3]>,
+  omitted: Omitted,
+) {
+  var table =
+    table_of(grades.map(([a, b, c]) => Ballot { grades: [a, b, c, 0, 0, 0], omitted, weight: 1 }))
+  for code in reverse 0..64 {
+    stranger = Ballot { grades: [code / 16, code / 4 % 4, code % 4, 0, 0, 0], omitted, weight: 1 }
+    table.withdraw(stranger.ranking()) catch _ { continue }
+
+    for tiers in [
+      table.order_by_majority().tiers,
+      table.order_by_points().tiers,
+      table.order_by_scale([2, 1]).tiers,
+    ] {
+      expect tiers.flat_map(tier => tier).sorted() == table.items()
+      expect table.disagreements(tiers).all(pair => pair.wins >= 0 and pair.ties >= 0)
+    }
+
+    expect table.circles().all(circle => circle.example.size == 3)
+    expect table.rarely_compared(1).all(pair => pair.wins == 0 and pair.losses == 0)
+    expect json.decode<Table<Int>>(json.encode(table)) == table
+  }
 }
