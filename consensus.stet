@@ -9,7 +9,7 @@ import ./tally { Tally, share }
 
 pub type Ranking<Item: Key + Copy + Owned> = rankings.Ranking<Item>
 pub type Omitted = rankings.Omitted
-pub type Repeated<Item> = rankings.Repeated<Item>
+pub type Repeated = rankings.Repeated
 pub type NegativeWeight = rankings.NegativeWeight
 
 // Counts how often each item beat or tied each other item, and how often it took each place. "How

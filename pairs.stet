@@ -39,7 +39,7 @@ pub fn Table.rarely_compared(self, fewer_than: Int, limit: Size? = none) -> List
 // Majorities that the order overrules come first, by their margin. The rest are by most dissent,
 // and then by least support. Pairs with no dissent are left out.
 pub fn Table.disagreements(self, tiers: [List<Item>], limit: Size? = none) -> List<HeadToHead<Item>>
-    fails Repeated<Item> {
+    fails Repeated {
   places = rankings.places_in(tiers)
   items = places.keys()
   var found = List<(Int, Int, Int, Size, Size)>()

@@ -5,11 +5,13 @@ pub type Omitted =
   | last      // They lose to every item that it names.
   | unjudged  // It says nothing about them.
 
-// A list names an item twice, so the item has no one place in it.
-pub data Repeated<Item> { item: Item }
+// A list names an item twice, so the item has no one place in it. The index is that of the second
+// mention, counting from 0 through all the tiers. This doesn't hold the item, since a function
+// couldn't then make rankings of two types and pass their failures on.
+pub data Repeated { index: Size }
 
-pub Repeated<Item: Shown> is Shown {
-  fn text(self) -> Text { "{@item} is ranked more than once" }
+pub Repeated is Shown {
+  fn text(self) -> Text { "the item at index {@index} of a ranking is already in it" }
 }
 
 pub data NegativeWeight { weight: Int }
@@ -27,13 +29,13 @@ pub type Ranking<Item: Key + Copy + Owned> {
 
 // Makes a ranking that has no ties, from its items, best first.
 pub fn Ranking.of(items: [Item], omitted: Omitted, weight: Int = 1) -> Ranking<Item>
-    fails Repeated<Item> | NegativeWeight {
+    fails Repeated | NegativeWeight {
   Ranking.with_ties(items.map(item => List.filled(1, item)), omitted, weight)
 }
 
 // Makes a ranking from its tiers, best first. The items in a tier are tied.
 pub fn Ranking.with_ties(tiers: [List<Item>], omitted: Omitted, weight: Int = 1) -> Ranking<Item>
-    fails Repeated<Item> | NegativeWeight {
+    fails Repeated | NegativeWeight {
   if weight < 0 { fail NegativeWeight { weight } }
   Ranking { places: places_in(tiers), omitted, weight }
 }
@@ -43,7 +45,7 @@ pub fn places_in<Item: Key + Copy + Owned>(tiers: [List<Item>]) -> Map<Item, Siz
   for tier in tiers {
     place = places.size + 1
     for item in tier {
-      if places.put(item, place) is not none { fail Repeated { item } }
+      if places.put(item, place) is not none { fail Repeated { index: places.size } }
     }
   }
 

@@ -10,8 +10,8 @@ test "tied items share the best place that they cover, and an empty tier covers 
 }
 
 test "an item can't be ranked twice" {
-  expect Ranking<Int>.of([1, 2, 1], :last) fails Repeated { item: 1 }
-  expect Ranking<Int>.with_ties([[1], [2, 2]], :last) fails Repeated { item: 2 }
+  expect Ranking<Int>.of([1, 2, 1], :last) fails Repeated { index: 2 }
+  expect Ranking<Int>.with_ties([[1], [2, 2]], :last) fails Repeated { index: 2 }
 }
 
 test "a weight can't be negative" {

@@ -46,3 +46,17 @@ test "the weights may fill an Int, and a list that would overflow it changes not
   expect table.add(Ranking.of([3], each(:last, :unjudged))) fails TooHeavy {}
   expect table == before
 }
+
+data Page { site: Text, number: Int }
+Page is Ordered
+
+fn winners() -> (Page, Int) {
+  var pages = Table<Page>.new(), numbers = Table<Int>.new()
+  pages.add(Ranking.of([Page { site: "b", number: 1 }, Page { site: "a", number: 2 }], :last))
+  numbers.add(Ranking.of([7, 5], :last))
+  (pages.order_by_majority().tiers[0][0], numbers.order_by_points().tiers[0][0])
+}
+
+test "items may be the user's own records, and one function may rank several types" {
+  expect winners() == (Page { site: "b", number: 1 }, 7)
+}

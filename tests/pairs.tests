@@ -67,7 +67,7 @@ test "the strongest disagreement is the majority that the order overrules" {
 }
 
 test "an order that repeats an item is refused" {
-  expect Table<Int>.new().disagreements([[1], [2, 1]]) fails Repeated { item: 1 }
+  expect Table<Int>.new().disagreements([[1], [2, 1]]) fails Repeated { index: 2 }
 }
 
 test "a limit may be as large as a Size" {
