@@ -1,5 +1,6 @@
 // Laws about several calls. This file is only here for its proofs, and users can't import it.
-import ./consensus { Ranking, Table }
+import json
+import ./consensus { MajorityOrder, Ranking, Table }
 import ./tally { Tally, same_tallies }
 
 pub fn merges_commute(a: Table<Text>, b: Table<Text>) -> Bool {
@@ -57,6 +58,11 @@ pub fn withdrawing_undoes_adding(table: Table<Text>, ranking: Ranking<Text>) -> 
   proof same_tables(changed, table)
   changed == table
 }
+
+// Generic code is proved for the types that it's used with, so these two use it with Text.
+pub fn majority_order(table: Table<Text>) -> MajorityOrder<Text> { table.order_by_majority() }
+
+pub fn read_table(text: Str) -> Table<Text>? { json.try_decode<Table<Text>>(text) }
 
 proof fn same_tables(a: Table<Text>, b: Table<Text>) {
   require a.last.has_same_counts(b.last), a.unjudged.has_same_counts(b.unjudged)
