@@ -23,3 +23,17 @@
 6. A change that's refused leaves my table as it was.
 
 ## Other rules
+- An item is in a table only while some list with a weight above 0 names it. A list with a weight of
+  0 is accepted, and changes nothing.
+- Part of a list's weight can be withdrawn, by withdrawing the same list with a smaller weight.
+- Tied items each take the best place that they cover, as in 1, 2, 2, 4, and a scale pays each of
+  them in full for it.
+- An item that's omitted as last takes the table's last place, which moves as items come and go.
+- Two items that a list omits are neither tied nor compared by it, even if they count as last.
+- A majority is more wins than losses. Its strength is the difference, and ties don't affect it.
+- Items with equal points are listed in ascending order. Within a tier of the majority order, they're
+  by best possible place, and then in ascending order.
+- For a pair that an order ties, the dissent is the smaller side. Items that the order leaves out
+  aren't in its disagreements.
+- Reports never depend on the order in which lists arrived, and equal tables are saved alike.
+- A saved table is refused if any count in it, stored or implied, would be negative.
