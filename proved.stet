@@ -1,7 +1,69 @@
 // Laws about several calls. This file is only here for its proofs, and users can't import it.
 import json
-import ./consensus { MajorityOrder, Ranking, Table }
-import ./tally { Tally, same_tallies }
+import ./consensus { MajorityOrder, Omitted, Ranking, Table }
+import ./ranking { flattened, has_no_repeat }
+import ./tally { Tally, same_tallies, share }
+
+// From a list as the user wrote it to the table's answers, with no Ranking in between.
+pub fn add_list(edit table: Table<Text>, items: [Text], omitted: Omitted, weight: Int) {
+  spec before = old table
+  claim succeeds == (has_no_repeat(items) and 0 <= weight <= Int.max_value() - before.weight())
+  claim if succeeds {
+    every i, a in items {
+      every j, b in items {
+        table.wins(a, b) == before.wins(a, b) + share(i < j, weight)
+          and table.ties(a, b) == before.ties(a, b)
+      }
+    }
+  }
+
+  claim if succeeds { counts_omitted(table, before, items, omitted, weight) }
+
+  table.add(Ranking.of(items, omitted, weight))
+}
+
+pub fn add_tiers(edit table: Table<Text>, tiers: [List<Text>], omitted: Omitted, weight: Int) {
+  spec before = old table
+  claim succeeds
+    == (has_no_repeat(flattened(tiers)) and 0 <= weight <= Int.max_value() - before.weight())
+  claim if succeeds {
+    every i in 0..tiers.size {
+      every j in 0..tiers.size {
+        every a in tiers[i] {
+          every b in tiers[j] {
+            table.wins(a, b) == before.wins(a, b) + share(i < j, weight)
+              and table.ties(a, b) == before.ties(a, b) + share(i == j and a != b, weight)
+          }
+        }
+      }
+    }
+  }
+
+  claim if succeeds {
+    counts_omitted(table, before, flattened(tiers), omitted, weight)
+  }
+
+  table.add(Ranking.with_ties(tiers, omitted, weight))
+}
+
+// An item that a list omits gains no win or tie. If it counts as last, it loses to those named.
+pub spec fn counts_omitted(
+  table: Table<Text>,
+  before: Table<Text>,
+  named: [Text],
+  omitted: Omitted,
+  weight: Int,
+) -> Bool {
+  every a: Text {
+    every b: Text {
+      named.has(b)
+        or (table.wins(a, b) == before.wins(a, b) + share(named.has(a) and omitted == :last, weight)
+          and table.wins(b, a) == before.wins(b, a)
+          and table.ties(a, b) == before.ties(a, b)
+          and table.ties(b, a) == before.ties(b, a))
+    }
+  }
+}
 
 pub fn merges_commute(a: Table<Text>, b: Table<Text>) -> Bool {
   claim if a.weight() + b.weight() <= Int.max_value() { succeeds and result }

@@ -26,30 +26,83 @@ pub type Ranking<Item: Key + Copy + Owned> {
   pub readonly omitted: Omitted,
   pub readonly weight: Int,
 } where weight >= 0
+  claim every _, place in @places { 1 <= place <= @places.size }
 
 // Makes a ranking that has no ties, from its items, best first.
 pub fn Ranking.of(items: [Item], omitted: Omitted, weight: Int = 1) -> Ranking<Item>
     fails Repeated | NegativeWeight {
-  Ranking.with_ties(items.map(item => List.filled(1, item)), omitted, weight)
+  claim succeeds == (weight >= 0 and has_no_repeat(items))
+  claim (fails NegativeWeight) == (weight < 0)
+  claim if succeeds {
+    result.omitted == omitted
+      and result.weight == weight
+      and (every item: Item { result.places.has(item) == items.has(item) })
+      and every index, item in items { result.places.get(item) == index + 1 }
+  }
+
+  tiers = items.map(item => List.filled(1, item))
+  prove every count in 0..=items.size { flattened(tiers[..count]) == items[..count] }
+  Ranking.with_ties(tiers, omitted, weight)
 }
 
 // Makes a ranking from its tiers, best first. The items in a tier are tied.
 pub fn Ranking.with_ties(tiers: [List<Item>], omitted: Omitted, weight: Int = 1) -> Ranking<Item>
     fails Repeated | NegativeWeight {
+  claim succeeds == (weight >= 0 and has_no_repeat(flattened(tiers)))
+  claim (fails NegativeWeight) == (weight < 0)
+  claim if succeeds {
+    result.omitted == omitted and result.weight == weight and are_places_of(result.places, tiers)
+  }
+
   if weight < 0 { fail NegativeWeight { weight } }
   Ranking { places: places_in(tiers), omitted, weight }
 }
 
 pub fn places_in<Item: Key + Copy + Owned>(tiers: [List<Item>]) -> Map<Item, Size> {
+  claim succeeds == has_no_repeat(flattened(tiers))
+  claim if succeeds { are_places_of(result, tiers) }
+  claim if succeeds {
+    every _, place in result { 1 <= place <= result.size }
+  }
+
   var places = Map<Item, Size>()
-  for tier in tiers {
+  for done, tier in tiers {
+    invariant places.keys() == flattened(tiers[..done])
+    invariant every index in 0..done {
+      every item in tiers[index] { places.get(item) == 1 + flattened(tiers[..index]).size }
+    }
+
     place = places.size + 1
-    for item in tier {
+    for at, item in tier {
+      invariant places.keys() == flattened(tiers[..done]) + tier[..at]
+      invariant every earlier in tier[..at] { places.get(earlier) == place }
+
       if places.put(item, place) is not none { fail Repeated { index: places.size } }
     }
   }
 
   places
+}
+
+// The rest is for claims, and is never compiled.
+
+pub spec fn flattened<Item: Exact>(tiers: [List<Item>]) -> [Item] { tiers.flat_map(tier => tier) }
+
+pub spec fn has_no_repeat<Item: Exact>(items: [Item]) -> Bool {
+  every j in 0..items.size {
+    every i in 0..j { items[i] != items[j] }
+  }
+}
+
+// Just the tiers' items have places, and each comes straight after all those in earlier tiers.
+pub spec fn are_places_of<Item: Key + Copy + Owned>(
+  places: Map<Item, Size>,
+  tiers: [List<Item>],
+) -> Bool {
+  (every item: Item { places.has(item) == flattened(tiers).has(item) })
+    and every index, tier in tiers {
+      every item in tier { places.get(item) == 1 + flattened(tiers[..index]).size }
+    }
 }
 
 // Whether a ranking names both items, and gives `a` the better place.

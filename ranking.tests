@@ -17,3 +17,16 @@ test "an item can't be ranked twice" {
 test "a weight can't be negative" {
   expect Ranking<Int>.of([1], :last, weight: -1) fails NegativeWeight { weight: -1 }
 }
+
+type Few = Int where 0 <= it <= 9
+
+test "a repeat is reported at its index through all the tiers" (tiers: List<List<Few>>) {
+  items = tiers.flat_map(tier => tier)
+  if (List.filled_by(items.size, index => items[..index].has(items[index])).find(true))
+      is some(index) {
+    expect Ranking<Few>.with_ties(tiers, :last) fails Repeated(error) and error.index == index
+    expect Ranking<Few>.of(items, :last) fails Repeated(error) and error.index == index
+  } else {
+    expect Ranking<Few>.with_ties(tiers, :last).places.keys() == items
+  }
+}
