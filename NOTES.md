@@ -21,6 +21,8 @@
 4. An item that beats every other head to head comes first, alone, in the majority order.
 5. Items that the method can't separate are reported as tied, and no item is lost or repeated.
 6. A change that's refused leaves my table as it was.
+7. A pair's wins, losses and ties are never negative, and never add up to more than the table's
+   weight, whatever I withdraw or read from a file.
 
 ## Other rules
 - An item is in a table only while some list with a weight above 0 names it. A list with a weight of

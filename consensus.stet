@@ -19,6 +19,7 @@ pub type Table<Item: Key + Ordered + Copy + Owned> {
   internal readonly unjudged: Tally<Item>,  // The rest.
 }
   claim @last.weight + @unjudged.weight <= Int.max_value()
+  claim @last.is_consistent() and @unjudged.is_consistent()
 
 Table is Equal
 

@@ -7,6 +7,13 @@ import sorted
 pub data HeadToHead<Item> { first: Item, second: Item, wins: Int, losses: Int, ties: Int }
 
 pub fn Table.head_to_head(self, first: Item, second: Item) -> HeadToHead<Item> {
+  claim result.first == first and result.second == second and result.ties == @ties(first, second)
+  claim result.wins == @wins(first, second) and result.losses == @wins(second, first)
+
+  // No list counts more than once for a pair, whatever was withdrawn or read from a file.
+  claim result.wins >= 0 and result.losses >= 0 and result.ties >= 0
+  claim result.wins + result.losses + result.ties <= @weight()
+
   HeadToHead {
     first,
     second,

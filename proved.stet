@@ -1,6 +1,6 @@
 // Laws about several calls. This file is only here for its proofs, and users can't import it.
 import json
-import ./consensus { MajorityOrder, Omitted, Ranking, Table }
+import ./consensus { HeadToHead, MajorityOrder, Omitted, Ranking, Table }
 import ./ranking { flattened, has_no_repeat }
 import ./tally { Tally, same_tallies, share }
 
@@ -121,8 +121,12 @@ pub fn withdrawing_undoes_adding(table: Table<Text>, ranking: Ranking<Text>) -> 
   changed == table
 }
 
-// Generic code is proved for the types that it's used with, so these two use it with Text.
+// Generic code is proved for the types that it's used with, so these use it with Text.
 pub fn majority_order(table: Table<Text>) -> MajorityOrder<Text> { table.order_by_majority() }
+
+pub fn head_to_head(table: Table<Text>, a: Text, b: Text) -> HeadToHead<Text> {
+  table.head_to_head(a, b)
+}
 
 pub fn read_table(text: Str) -> Table<Text>? { json.try_decode<Table<Text>>(text) }
 
@@ -179,6 +183,7 @@ proof fn plus_is_sum(
 }
 
 proof fn added_is_held(after: Counted, before: Counted, ranking: Ranking<Text>) {
+  require before.is_consistent()
   claim if after.is_plus(before, ranking.places, ranking.weight) {
     after.could_hold(ranking.places, ranking.weight)
   }

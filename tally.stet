@@ -12,7 +12,7 @@ pub type Tally<Item: Key + Ordered + Copy + Owned> {
   pub readonly above: Grid<Item, Item>,
   pub readonly level: Grid<Item, Item>,  // Each pair is stored once, with its lesser item first.
 }
-  // No count is negative, whether it's stored or implied.
+  // No count is negative. `is_consistent` has the rules that only hold once all the counts are in.
   claim @weight >= 0
   claim every a: Item {
     0 <= @named.get(a) <= @weight and @above.get(a, a) == 0 and @level.get(a, a) == 0
@@ -33,7 +33,7 @@ pub type Tally<Item: Key + Ordered + Copy + Owned> {
 Tally is Equal
 
 pub fn Tally.new() -> Tally<Item> {
-  claim result.weight == 0
+  claim result.weight == 0 and result.is_consistent()
 
   Tally { weight: 0, named: Counts.new(), placed: Grid.new(), above: Grid.new(), level: Grid.new() }
 }
@@ -54,8 +54,12 @@ pub fn Tally.named_without(self, a: Item, b: Item) -> Int {
 // The weight that omits an item.
 pub fn Tally.omitting(self, item: Item) -> Int { @weight - @named.get(item) }
 
+// The weight that omits both of two different items.
+fn Tally.omitting_both(self, a: Item, b: Item) -> Int { @omitting(b) - @named_without(a, b) }
+
 pub fn Tally.add(edit self, ranking: Ranking<Item>) {
   claim @is_plus(old self, ranking.places, ranking.weight)
+  claim if (old self).is_consistent() { @is_consistent() }
 
   @count(ranking.places, ranking.weight)
 }
@@ -68,6 +72,8 @@ pub fn Tally.withdraw(edit self, ranking: Ranking<Item>) -> Bool {
   } else {
     identical(self, old self)
   }
+
+  claim if (old self).is_consistent() { @is_consistent() }
 
   if not @covers(ranking.places, ranking.weight) { return false }
   @count(ranking.places, -ranking.weight)
@@ -136,6 +142,7 @@ fn Tally.count(edit self, places: Map<Item, Size>, amount: Int) {
 // Whether each count that a ranking adds to is at least its weight. That includes the counts of
 // what it omits, which aren't stored, but mustn't go negative either.
 fn Tally.covers(self, places: Map<Item, Size>, weight: Int) -> Bool {
+  require weight >= 0
   claim result == @could_hold(places, weight)
 
   if @weight < weight { return false }
@@ -153,11 +160,38 @@ fn Tally.covers(self, places: Map<Item, Size>, weight: Int) -> Bool {
     if places.any((a, _) => @named_without(a, omitted) < weight) { return false }
   }
 
+  @covers_omitted_pairs(places, weight)
+}
+
+// Whether this much weight omits both of any two items that a ranking omits.
+//
+// Trying every pair would be slow. But a pair can only fall short if its two items are named more
+// often in all than the weight that would be left, and then one is named by over half of that.
+fn Tally.covers_omitted_pairs(self, places: Map<Item, Size>, weight: Int) -> Bool {
+  require 0 <= weight <= @weight
+  claim result == @could_omit_pairs(places, weight)
+
+  left = @weight - weight
+  for a, often in @named.nonzero {
+    invariant every x, _ in @named.nonzero {
+      every y, _ in @named.nonzero {
+        _rest.has(x) or @named.get(y) > @named.get(x) or @could_omit_pair(places, weight, x, y)
+      }
+    }
+
+    if often <= left / 2 or places.has(a) { continue }
+    for b, less_often in @named.nonzero {
+      if less_often <= left - often or less_often > often or a == b or places.has(b) { continue }
+      if @omitting_both(a, b) < weight { return false }
+    }
+  }
+
   true
 }
 
 pub fn Tally.merge(edit self, other: Tally<Item>) {
   claim @is_sum(old self, other)
+  claim if (old self).is_consistent() and other.is_consistent() { @is_consistent() }
 
   @weight += other.weight
   @named.merge(other.named)
@@ -188,6 +222,8 @@ pub fn Tally.save(self, indexes: Map<Item, Int>) -> SavedTally {
 
 // Returns none if any count, stored or implied, would be negative.
 pub fn Tally.load(saved: SavedTally, items: [Item]) -> Tally<Item>? {
+  claim if result is some(tally) { tally.is_consistent() }
+
   if saved.weight < 0 { return none }
   var tally = Tally<Item> { ..Tally<Item>.new(), weight: saved.weight }
 
@@ -212,6 +248,7 @@ pub fn Tally.load(saved: SavedTally, items: [Item]) -> Tally<Item>? {
     tally.level.add(a, b, count)
   }
 
+  if not tally.covers_omitted_pairs(Map(), 0) { return none }
   tally
 }
 
@@ -224,6 +261,14 @@ fn Tally.has_room_for_pair(self, a: Item, b: Item, count: Int) -> Bool {
 
 pub spec fn share(applies: Bool, amount: Int) -> Int {
   if applies { amount } else { 0 }
+}
+
+// No two items are named, apart or together, by more than the whole weight.
+pub spec fn Tally.is_consistent(self) -> Bool {
+  opaque
+  every a: Item {
+    every b: Item { a == b or @omitting_both(a, b) >= 0 }
+  }
 }
 
 // This is `before` with a ranking counted `amount` more times.
@@ -274,10 +319,27 @@ pub spec fn Tally.could_hold(self, places: Map<Item, Size>, weight: Int) -> Bool
             and (place != other_place or not (a < b) or @level.get(a, b) >= weight)
         }
     })
-    and every b, _ in @named.nonzero {
+    and (every b, _ in @named.nonzero {
       places.has(b)
         or (@omitting(b) >= weight and every a, _ in places { @named_without(a, b) >= weight })
-    }
+    })
+    and @could_omit_pairs(places, weight)
+}
+
+spec fn Tally.could_omit_pairs(self, places: Map<Item, Size>, weight: Int) -> Bool {
+  every a, _ in @named.nonzero {
+    every b, _ in @named.nonzero { @could_omit_pair(places, weight, a, b) }
+  }
+}
+
+spec fn Tally.could_omit_pair(
+  self,
+  places: Map<Item, Size>,
+  weight: Int,
+  a: Item,
+  b: Item,
+) -> Bool {
+  a == b or places.has(a) or places.has(b) or @omitting_both(a, b) >= weight
 }
 
 pub spec fn Tally.has_same_counts(self, other: Tally<Item>) -> Bool {

@@ -41,3 +41,13 @@ test "counts that contradict each other are refused" {
   expect json.try_decode<Table<Text>>(sample) is not none
   expect json.try_decode<Table<Text>>(sample.replace(good, bad)) is none
 }
+
+test "a pair that's compared more often than there are lists is refused" {
+  // These are the counts of "c, a" and "c, b" with "c" taken away. They need one more list.
+  counts = `{"weight":1,"placed":[[0,2,1],[1,2,1],[2,1,1]],"above":[[2,0,1],[2,1,1]],"level":[]}`
+  nothing = `{"weight":0,"placed":[],"above":[],"level":[]}`
+  (last, unjudged) = each((counts, nothing), (nothing, counts))
+  saved = `{"items":["a","b","c"],"last":` + last + `,"unjudged":` + unjudged + "}"
+  expect json.try_decode<Table<Text>>(saved) is none
+  expect json.try_decode<Table<Text>>(saved.replace(`"weight":1`, `"weight":2`)) is not none
+}

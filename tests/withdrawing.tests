@@ -61,6 +61,20 @@ test "a list is refused if its item was never named without some other" {
   expect table.withdraw(Ranking.of([1], :last)) fails NotInTable {}
 }
 
+test "a list is refused if no list left out two of the items that it omits" {
+  omitted = each(Omitted.all)
+  var table = Table<Text>.new()
+  table.add(Ranking.of(["c", "a"], omitted))
+  table.add(Ranking.of(["c", "b"], omitted))
+  before = table
+  expect table.withdraw(Ranking.of(["c"], omitted)) fails NotInTable {}
+  expect table == before
+
+  table.add(Ranking.of(["c"], omitted))
+  table.withdraw(Ranking.of(["c"], omitted))
+  expect table == before
+}
+
 test "withdrawing any list at all either changes nothing or can be undone" (
   ballots: List<Ballot>,
   stranger: Ballot,
@@ -100,6 +114,10 @@ test "every report still works after lists that were never added are withdrawn" 
     ] {
       expect tiers.flat_map(tier => tier).sorted() == table.items()
       expect table.disagreements(tiers).all(pair => pair.wins >= 0 and pair.ties >= 0)
+    }
+
+    for pair in table.rarely_compared(Int.max_value()) {
+      expect pair.wins + pair.losses + pair.ties <= table.weight()
     }
 
     expect table.circles().all(circle => circle.example.size == 3)
