@@ -23,6 +23,7 @@
 6. A change that's refused leaves my table as it was.
 7. A pair's wins, losses and ties are never negative, and never add up to more than the table's
    weight, whatever I withdraw or read from a file.
+8. No item has a place beyond the table's last, so its places account for every list that placed it.
 
 ## Other rules
 - An item is in a table only while some list with a weight above 0 names it. A list with a weight of
@@ -38,4 +39,6 @@
 - For a pair that an order ties, the dissent is the smaller side. Items that the order leaves out
   aren't in its disagreements.
 - Reports never depend on the order in which lists arrived, and equal tables are saved alike.
-- A saved table is refused if any count in it, stored or implied, would be negative.
+- A withdrawal or a saved table is refused if any count, stored or implied, would be negative, or if
+  an item would have a place beyond the number of items that lists of that kind (`:last` or
+  `:unjudged`) name.

@@ -118,3 +118,21 @@ pub proof fn same_grids<A: Key + Copy + Owned, B: Key + Copy + Owned>(
     same_counts(a.rows[x], b.rows[x])
   }
 }
+
+pub proof fn fewer_keys<K: Key + Copy + Owned, V: Owned>(part: Map<K, V>, whole: Map<K, Int>) {
+  claim if every key, _ in part { whole.has(key) } { part.size <= whole.size }
+
+  if every key, _ in part { whole.has(key) } { pigeonhole(part.keys(), key => key, whole.keys()) }
+}
+
+pub proof fn counts_kept_keys<K: Key + Copy + Owned>(part: Map<K, Int>, whole: Map<K, Int>) {
+  require every key, _ in part { whole.has(key) }
+  claim whole.entry_list().count(entry => part.has(entry.key)) == part.size
+
+  kept = whole.keys().filter(key => part.has(key))
+  prove whole.keys().all_distinct(key => key)
+  prove kept.all_distinct(key => key)
+  pigeonhole(kept, key => key, part.keys())
+  prove every key in part.keys() { kept.has(key) }
+  pigeonhole(part.keys(), key => key, kept)
+}

@@ -187,4 +187,8 @@ proof fn added_is_held(after: Counted, before: Counted, ranking: Ranking<Text>) 
   claim if after.is_plus(before, ranking.places, ranking.weight) {
     after.could_hold(ranking.places, ranking.weight)
   }
+
+  if after.is_plus(before, ranking.places, ranking.weight) {
+    tally.counts_items_left(after, before, ranking.places, ranking.weight)
+  }
 }

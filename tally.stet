@@ -1,7 +1,7 @@
 // What some rankings say about the items that they name. What they imply about the items that they
 // omit isn't stored, so it doesn't matter when an item first turns up.
 
-import ./counts { Counts, Grid }
+import ./counts { Counts, Grid, fewer_keys }
 import ./ranking { Ranking, is_above, is_level }
 
 // Each count is the total weight of the rankings that it describes.
@@ -18,7 +18,7 @@ pub type Tally<Item: Key + Ordered + Copy + Owned> {
     0 <= @named.get(a) <= @weight and @above.get(a, a) == 0 and @level.get(a, a) == 0
   }
   claim every a: Item {
-    every place: Size { @placed.get(a, place) >= 0 }
+    @placed.get(a, 0) == 0 and every place: Size { @placed.get(a, place) >= 0 }
   }
   claim every a: Item {
     every b: Item {
@@ -62,10 +62,15 @@ pub fn Tally.add(edit self, ranking: Ranking<Item>) {
   claim if (old self).is_consistent() { @is_consistent() }
 
   @count(ranking.places, ranking.weight)
+
+  // No item has left, and all of the ranking's items are here, so there's room for every place.
+  proof fewer_keys((old self).named.nonzero, @named.nonzero)
+  proof fewer_keys(ranking.places, @named.nonzero)
 }
 
 // Returns false, and changes nothing, if the counts show that the ranking isn't among them.
 pub fn Tally.withdraw(edit self, ranking: Ranking<Item>) -> Bool {
+  proved require @is_consistent()
   claim result == (old self).could_hold(ranking.places, ranking.weight)
   claim if result {
     @is_plus(old self, ranking.places, -ranking.weight)
@@ -73,14 +78,16 @@ pub fn Tally.withdraw(edit self, ranking: Ranking<Item>) -> Bool {
     identical(self, old self)
   }
 
-  claim if (old self).is_consistent() { @is_consistent() }
+  claim @is_consistent()
 
   if not @covers(ranking.places, ranking.weight) { return false }
   @count(ranking.places, -ranking.weight)
+  proof counts_items_left(old self, self, ranking.places, ranking.weight)
   true
 }
 
 fn Tally.count(edit self, places: Map<Item, Size>, amount: Int) {
+  proved require every _, place in places { place >= 1 }
   proved require amount >= 0 or @could_hold(places, -amount)
   claim @is_plus(old self, places, amount)
 
@@ -143,6 +150,7 @@ fn Tally.count(edit self, places: Map<Item, Size>, amount: Int) {
 // what it omits, which aren't stored, but mustn't go negative either.
 fn Tally.covers(self, places: Map<Item, Size>, weight: Int) -> Bool {
   require weight >= 0
+  proved require @is_consistent()
   claim result == @could_hold(places, weight)
 
   if @weight < weight { return false }
@@ -160,7 +168,29 @@ fn Tally.covers(self, places: Map<Item, Size>, weight: Int) -> Bool {
     if places.any((a, _) => @named_without(a, omitted) < weight) { return false }
   }
 
+  // Places only run short if some item leaves.
+  left = @items_left(places, weight)
+  if left < @named.nonzero.size and not @has_places_within(left, places, weight) { return false }
   @covers_omitted_pairs(places, weight)
+}
+
+// How many items would still be named, if a ranking were withdrawn.
+fn Tally.items_left(self, places: Map<Item, Size>, weight: Int) -> Int {
+  @named.nonzero.count((item, times) => times > weight or not places.has(item))
+}
+
+// Whether no item would have a place beyond the last, if a ranking were withdrawn.
+fn Tally.has_places_within(self, last_place: Int, places: Map<Item, Size>, weight: Int) -> Bool {
+  require weight >= 0
+  claim result == @could_end_at(last_place, places, weight)
+
+  for item, row in @placed.rows {
+    for place, times in row.nonzero {
+      if place > last_place and (times > weight or places.get(item) != place) { return false }
+    }
+  }
+
+  true
 }
 
 // Whether this much weight omits both of any two items that a ranking omits.
@@ -198,6 +228,10 @@ pub fn Tally.merge(edit self, other: Tally<Item>) {
   @placed.merge(other.placed)
   @above.merge(other.above)
   @level.merge(other.level)
+
+  // Both tallies' items are here, so there's room for every place.
+  proof fewer_keys((old self).named.nonzero, @named.nonzero)
+  proof fewer_keys(other.named.nonzero, @named.nonzero)
 }
 
 // A tally as it's written out. Each item is given as its index in a list that's saved beside this.
@@ -220,7 +254,7 @@ pub fn Tally.save(self, indexes: Map<Item, Int>) -> SavedTally {
   }
 }
 
-// Returns none if any count, stored or implied, would be negative.
+// Returns none if any count, stored or implied, would be negative, or a place is beyond the last.
 pub fn Tally.load(saved: SavedTally, items: [Item]) -> Tally<Item>? {
   claim if result is some(tally) { tally.is_consistent() }
 
@@ -248,6 +282,8 @@ pub fn Tally.load(saved: SavedTally, items: [Item]) -> Tally<Item>? {
     tally.level.add(a, b, count)
   }
 
+  // With no ranking to withdraw, these test the counts as they stand.
+  if not tally.has_places_within(tally.named.nonzero.size, Map(), 0) { return none }
   if not tally.covers_omitted_pairs(Map(), 0) { return none }
   tally
 }
@@ -263,12 +299,16 @@ pub spec fn share(applies: Bool, amount: Int) -> Int {
   if applies { amount } else { 0 }
 }
 
-// No two items are named, apart or together, by more than the whole weight.
+// No two items are named, apart or together, by more than the whole weight, and there are no more
+// places than items.
 pub spec fn Tally.is_consistent(self) -> Bool {
   opaque
-  every a: Item {
+  (every a: Item {
     every b: Item { a == b or @omitting_both(a, b) >= 0 }
-  }
+  })
+    and every a: Item {
+      every place: Size { place <= @named.nonzero.size or @placed.get(a, place) == 0 }
+    }
 }
 
 // This is `before` with a ranking counted `amount` more times.
@@ -324,6 +364,15 @@ pub spec fn Tally.could_hold(self, places: Map<Item, Size>, weight: Int) -> Bool
         or (@omitting(b) >= weight and every a, _ in places { @named_without(a, b) >= weight })
     })
     and @could_omit_pairs(places, weight)
+    and @could_end_at(@items_left(places, weight), places, weight)
+}
+
+spec fn Tally.could_end_at(self, last_place: Int, places: Map<Item, Size>, weight: Int) -> Bool {
+  every a: Item {
+    every place: Size {
+      place <= last_place or @placed.get(a, place) <= share(places.get(a) == place, weight)
+    }
+  }
 }
 
 spec fn Tally.could_omit_pairs(self, places: Map<Item, Size>, weight: Int) -> Bool {
@@ -365,4 +414,26 @@ pub proof fn same_tallies<Item: Key + Ordered + Copy + Owned>(a: Tally<Item>, b:
   counts.same_grids(a.placed, b.placed)
   counts.same_grids(a.above, b.above)
   counts.same_grids(a.level, b.level)
+}
+
+pub proof fn counts_items_left<Item: Key + Ordered + Copy + Owned>(
+  before: Tally<Item>,
+  after: Tally<Item>,
+  places: Map<Item, Size>,
+  weight: Int,
+) {
+  require weight >= 0
+  require every a: Item {
+    after.named.get(a) == before.named.get(a) - share(places.has(a), weight)
+  }
+
+  claim before.items_left(places, weight) == after.named.nonzero.size
+
+  prove every a, times in before.named.nonzero {
+    after.named.nonzero.has(a) == (times > weight or not places.has(a))
+  }
+
+  prove every a, _ in after.named.nonzero { before.named.nonzero.has(a) }
+
+  counts.counts_kept_keys(after.named.nonzero, before.named.nonzero)
 }

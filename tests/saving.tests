@@ -30,6 +30,8 @@ test "counts that contradict each other are refused" {
     (`"weight":0`, `"weight":9223372036854775806`),
     ("[0,2,2]", "[3,2,2]"),
     ("[0,2,2]", "[0,0,2]"),
+    ("[0,2,2]", "[0,4,2]"),
+    ("[0,2,2]", "[0,99,2]"),
     ("[0,2,2]", "[0,2,1]"),
     ("[2,0,2]", "[2,0,3]"),
     ("[2,0,2]", "[2,0,-1]"),
@@ -50,4 +52,13 @@ test "a pair that's compared more often than there are lists is refused" {
   saved = `{"items":["a","b","c"],"last":` + last + `,"unjudged":` + unjudged + "}"
   expect json.try_decode<Table<Text>>(saved) is none
   expect json.try_decode<Table<Text>>(saved.replace(`"weight":1`, `"weight":2`)) is not none
+}
+
+test "only the items that a list could have named make room for a place" {
+  // Nothing names "c", and "b" is only named by the other kind of list.
+  saved = `{"items":["a","b","c"],`
+    + `"last":{"weight":1,"placed":[[0,2,1]],"above":[],"level":[]},`
+    + `"unjudged":{"weight":1,"placed":[[1,1,1]],"above":[],"level":[]}}`
+  expect json.try_decode<Table<Text>>(saved) is none
+  expect json.try_decode<Table<Text>>(saved.replace("[0,2,1]", "[0,1,1]")) is not none
 }

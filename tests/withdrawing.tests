@@ -75,6 +75,21 @@ test "a list is refused if no list left out two of the items that it omits" {
   expect table == before
 }
 
+test "a list is refused if it would leave an item with a place that no longer exists" {
+  omitted = each(Omitted.all)
+  var table = Table<Char>.new()
+  for letters in ["aby", "ay", "a", "b", "y"] {
+    table.add(Ranking.of(letters.char_list(), omitted))
+  }
+
+  table.withdraw(Ranking.of(['b', 'y'], omitted))
+  before = table
+
+  // This would take b away, and leave y in third place of two.
+  expect table.withdraw(Ranking.of(['a', 'b'], omitted)) fails NotInTable {}
+  expect table == before
+}
+
 test "withdrawing any list at all either changes nothing or can be undone" (
   ballots: List<Ballot>,
   stranger: Ballot,
