@@ -43,6 +43,10 @@ pub NotInTable is Shown {
 
 pub fn Table.new() -> Table<Item> {
   claim result.weight() == 0
+  claim every item: Item {
+    result.omitted_as_last(item) == 0 and every place: Size { result.put_in(item, place) == 0 }
+  }
+
   claim every a: Item {
     every b: Item {
       result.wins(a, b) == 0 and result.ties(a, b) == 0 and not result.has(a)
@@ -55,6 +59,11 @@ pub fn Table.new() -> Table<Item> {
 pub fn Table.add(edit self, ranking: Ranking<Item>) fails TooHeavy {
   claim fails == ((old self).weight() + ranking.weight > Int.max_value())
   claim if fails { identical(self, old self) } else { @is_plus(old self, ranking, ranking.weight) }
+  claim if succeeds {
+    every item: Item {
+      @has(item) == ((old self).has(item) or (ranking.places.has(item) and ranking.weight > 0))
+    }
+  }
 
   if ranking.weight > Int.max_value() - @weight() { fail TooHeavy {} }
   match ranking.omitted {
@@ -68,6 +77,11 @@ pub fn Table.add(edit self, ranking: Ranking<Item>) fails TooHeavy {
 // The table has only counts, so a ranking that was never added is refused only if they rule it out.
 pub fn Table.withdraw(edit self, ranking: Ranking<Item>) fails NotInTable {
   claim if fails { identical(self, old self) } else { @is_plus(old self, ranking, -ranking.weight) }
+  claim if succeeds {
+    every item: Item {
+      @has(item) == ((old self).naming(item) > share(ranking.places.has(item), ranking.weight))
+    }
+  }
 
   is_withdrawn = match ranking.omitted {
     :last => @last.withdraw(ranking)
@@ -80,14 +94,9 @@ pub fn Table.withdraw(edit self, ranking: Ranking<Item>) fails NotInTable {
 // Adds all that another table has counted. The two needn't have the same items.
 pub fn Table.merge(edit self, other: Table<Item>) fails TooHeavy {
   claim fails == ((old self).weight() + other.weight() > Int.max_value())
-  claim if fails { identical(self, old self) }
+  claim if fails { identical(self, old self) } else { @is_sum(old self, other) }
   claim if succeeds {
-    every a: Item {
-      every b: Item {
-        @wins(a, b) == (old self).wins(a, b) + other.wins(a, b)
-          and @ties(a, b) == (old self).ties(a, b) + other.ties(a, b)
-      }
-    }
+    every item: Item { @has(item) == ((old self).has(item) or other.has(item)) }
   }
 
   if other.weight() > Int.max_value() - @weight() { fail TooHeavy {} }
@@ -100,22 +109,34 @@ pub fn Table.weight(self) -> Int { @last.weight + @unjudged.weight }
 
 // Whether some ranking in the table names this item.
 pub fn Table.has(self, item: Item) -> Bool {
+  claim result == (@naming(item) > 0)
+
   @last.named.nonzero.has(item) or @unjudged.named.nonzero.has(item)
 }
 
 // The items that the table's rankings name, in ascending order.
 pub fn Table.items(self) -> List<Item> {
   claim every item: Item { result.has(item) == @has(item) }
+  claim result.size == @item_count()
   claim every j in 0..result.size {
-    every i in 0..j { result[i] != result[j] }
+    every i in 0..j { result[i] < result[j] }
   }
 
   var items = @last.named.nonzero.keys()
   for item, _ in @unjudged.named.nonzero {
+    invariant items.all_distinct(each => each)
+    invariant every each: Item {
+      items.has(each)
+        == (@last.named.nonzero.has(each)
+          or (@unjudged.named.nonzero.has(each) and not _rest.has(each)))
+    }
+
     if not @last.named.nonzero.has(item) { items.push(item) }
   }
 
+  prove items.all_distinct(item => item)
   items.sort()
+  prove items.all_distinct(item => item)
   items
 }
 
@@ -141,8 +162,21 @@ pub fn Table.ties(self, a: Item, b: Item) -> Int { @last.tied(a, b) + @unjudged.
 // How often an item took each place, with first place at index 0. There are as many places as the
 // table has items, and an item that's omitted as last takes the last of them.
 pub fn Table.places(self, item: Item) -> List<Int>? {
+  claim (result is not none) == @has(item)
+  claim if result is some(counts) {
+    counts.size == @items().size and every index, times in counts {
+      times == @put_in(item, index + 1) + share(index + 1 == counts.size, @omitted_as_last(item))
+    }
+  }
+
+  // No place is dropped: each ranking that names the item, or omits it as last, is counted once.
+  claim if result is some(counts) {
+    counts.sum() == @naming(item) + @omitted_as_last(item) and counts.all(times => times >= 0)
+  }
+
   if not @has(item) { return none }
   count = @item_count()
+  proof places_add_up(self, item)
   List.filled_by(count, index => @times_placed(item, index + 1, last_place: count))
 }
 
@@ -169,14 +203,79 @@ fn numbered<Item: Key + Copy + Owned>(items: [Item]) -> Map<Item, Int> {
   numbers
 }
 
-// This table has the wins and ties of `before`, with a ranking counted `amount` more times. It's
+// The rest is for the claims above, and is never compiled.
+
+// The weight of the rankings that name an item.
+pub spec fn Table.naming(self, item: Item) -> Int {
+  @last.named.get(item) + @unjudged.named.get(item)
+}
+
+// The weight of the rankings that name an item in this place.
+pub spec fn Table.put_in(self, item: Item, place: Size) -> Int {
+  @last.placed.get(item, place) + @unjudged.placed.get(item, place)
+}
+
+// The weight of the rankings that omit an item, and count it as last.
+pub spec fn Table.omitted_as_last(self, item: Item) -> Int { @last.omitting(item) }
+
+// This table has the counts of `before`, with a ranking counted `amount` more times. It's
 // about all items, including those that the table hasn't met.
 pub spec fn Table.is_plus(self, before: Table<Item>, ranking: Ranking<Item>, amount: Int) -> Bool {
-  @weight() == before.weight() + amount and every a: Item {
-    every b: Item {
-      @wins(a, b) == before.wins(a, b) + share(ranking.prefers(a, b), amount)
-        and @ties(a, b)
-          == before.ties(a, b) + share(rankings.is_level(ranking.places, a, b), amount)
+  @weight() == before.weight() + amount
+    and (every item: Item {
+      @naming(item) == before.naming(item) + share(ranking.places.has(item), amount)
+        and @omitted_as_last(item)
+          == before.omitted_as_last(item)
+            + share(not ranking.places.has(item) and ranking.omitted == :last, amount)
+        and every place: Size {
+          @put_in(item, place)
+            == before.put_in(item, place) + share(ranking.places.get(item) == place, amount)
+        }
+    })
+    and every a: Item {
+      every b: Item {
+        @wins(a, b) == before.wins(a, b) + share(ranking.prefers(a, b), amount)
+          and @ties(a, b)
+            == before.ties(a, b) + share(rankings.is_level(ranking.places, a, b), amount)
+      }
     }
-  }
+}
+
+pub spec fn Table.is_sum(self, left: Table<Item>, right: Table<Item>) -> Bool {
+  @weight() == left.weight() + right.weight()
+    and (every item: Item {
+      @naming(item) == left.naming(item) + right.naming(item)
+        and @omitted_as_last(item) == left.omitted_as_last(item) + right.omitted_as_last(item)
+        and every place: Size {
+          @put_in(item, place) == left.put_in(item, place) + right.put_in(item, place)
+        }
+    })
+    and every a: Item {
+      every b: Item {
+        @wins(a, b) == left.wins(a, b) + right.wins(a, b)
+          and @ties(a, b) == left.ties(a, b) + right.ties(a, b)
+      }
+    }
+}
+
+proof fn places_add_up<Item: Key + Ordered + Copy + Owned>(table: Table<Item>, item: Item) {
+  require table.has(item)
+
+  spec count = table.items().size
+  claim range_list(0, count).sum(
+    index => table.put_in(item, index + 1) + share(index + 1 == count, table.omitted_as_last(item))
+  ) == table.naming(item) + table.omitted_as_last(item)
+
+  pigeonhole(table.last.named.nonzero.keys(), key => key, table.items())
+  pigeonhole(table.unjudged.named.nonzero.keys(), key => key, table.items())
+  table.last.places_add_up(item, count)
+  table.unjudged.places_add_up(item, count)
+  prove count > 0
+  prove range_list(0, count).sum(index => table.put_in(item, index + 1)) == table.naming(item)
+  sum_differs_at(
+    range_list(0, count),
+    count - 1,
+    index => table.put_in(item, index + 1) + share(index + 1 == count, table.omitted_as_last(item)),
+    index => table.put_in(item, index + 1),
+  )
 }

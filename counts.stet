@@ -19,6 +19,8 @@ pub fn Counts.add(edit self, key: K, amount: Int) {
     @get(k) == (old self).get(k) + if k == key { amount } else { 0 }
   }
 
+  claim @total() == (old self).total() + amount
+
   edit count = @nonzero.get_or_insert(key, 0)
   count += amount
   if count == 0 { @nonzero.swap_remove(key) }
@@ -26,9 +28,12 @@ pub fn Counts.add(edit self, key: K, amount: Int) {
 
 pub fn Counts.merge(edit self, other: Counts<K>) {
   claim every k: K { @get(k) == (old self).get(k) + other.get(k) }
+  claim @total() == (old self).total() + other.total()
 
   for key, count in other.nonzero { @add(key, count) }
 }
+
+pub spec fn Counts.total(self) -> Int { @nonzero.values().sum() }
 
 // A count for each pair of keys.
 pub type Grid<A: Key + Copy + Owned, B: Key + Copy + Owned> { pub readonly rows: Map<A, Counts<B>> }
@@ -48,6 +53,10 @@ pub fn Grid.add(edit self, a: A, b: B, amount: Int) {
     }
   }
 
+  claim every x: A {
+    @row_total(x) == (old self).row_total(x) + if x == a { amount } else { 0 }
+  }
+
   edit row = @rows.get_or_insert(a, Counts.new())
   row.add(b, amount)
   if row.nonzero.is_empty() { @rows.swap_remove(a) }
@@ -58,7 +67,15 @@ pub fn Grid.merge(edit self, other: Grid<A, B>) {
     every y: B { @get(x, y) == (old self).get(x, y) + other.get(x, y) }
   }
 
+  claim every x: A {
+    @row_total(x) == (old self).row_total(x) + other.row_total(x)
+  }
+
   for a, other_row in other.rows {
+    invariant every x: A {
+      @row_total(x) == (old self).row_total(x) + if _rest.has(x) { 0 } else { other.row_total(x) }
+    }
+
     invariant every x: A {
       every y: B {
         @get(x, y) == (old self).get(x, y) + if _rest.has(x) { 0 } else { other.get(x, y) }
@@ -79,6 +96,10 @@ pub fn Grid.cells(self) -> List<(A, B, Int)> {
   }
 
   cells
+}
+
+pub spec fn Grid.row_total(self, a: A) -> Int {
+  if @rows.get(a) is some(row) { row.total() } else { 0 }
 }
 
 pub proof fn same_counts<K: Key + Copy + Owned>(a: Counts<K>, b: Counts<K>) {
@@ -135,4 +156,24 @@ pub proof fn counts_kept_keys<K: Key + Copy + Owned>(part: Map<K, Int>, whole: M
   pigeonhole(kept, key => key, part.keys())
   prove every key in part.keys() { kept.has(key) }
   pigeonhole(part.keys(), key => key, kept)
+}
+
+// Looking up each key from 1 to `last` finds all the counts whose keys are in that range.
+pub proof fn total_by_key(counts: Counts<Size>, last: Size) {
+  claim range_list(0, last).sum(index => counts.get(index + 1))
+    == counts.nonzero.entry_list()
+      .sum(entry => if 1 <= entry.key <= last { entry.value } else { 0 })
+
+  if last > 0 {
+    total_by_key(counts, last - 1)
+    entries = counts.nonzero.entry_list()
+    if entries.find_where(entry => entry.key == last) is some(at) {
+      sum_differs_at(
+        entries,
+        at,
+        entry => if 1 <= entry.key <= last { entry.value } else { 0 },
+        entry => if 1 <= entry.key <= last - 1 { entry.value } else { 0 },
+      )
+    }
+  }
 }

@@ -128,6 +128,8 @@ pub fn head_to_head(table: Table<Text>, a: Text, b: Text) -> HeadToHead<Text> {
   table.head_to_head(a, b)
 }
 
+pub fn places(table: Table<Text>, item: Text) -> List<Int>? { table.places(item) }
+
 pub fn read_table(text: Str) -> Table<Text>? { json.try_decode<Table<Text>>(text) }
 
 proof fn same_tables(a: Table<Text>, b: Table<Text>) {

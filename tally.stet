@@ -29,6 +29,8 @@ pub type Tally<Item: Key + Ordered + Copy + Owned> {
           <= @named.get(a)
     }
   }
+  // A ranking that names an item gives it one place.
+  claim every a: Item { @placed.row_total(a) == @named.get(a) }
 
 Tally is Equal
 
@@ -97,6 +99,7 @@ fn Tally.count(edit self, places: Map<Item, Size>, amount: Int) {
       @named.get(x) == (old @named).get(x) + share(places.has(x) and not _rest.has(x), amount)
     }
 
+    invariant every x: Item { @placed.row_total(x) == @named.get(x) }
     invariant every x: Item {
       every p: Size {
         @placed.get(x, p)
@@ -436,4 +439,17 @@ pub proof fn counts_items_left<Item: Key + Ordered + Copy + Owned>(
   prove every a, _ in after.named.nonzero { before.named.nonzero.has(a) }
 
   counts.counts_kept_keys(after.named.nonzero, before.named.nonzero)
+}
+
+pub proof fn Tally.places_add_up(self, item: Item, last_place: Size) {
+  require @is_consistent(), last_place >= @named.nonzero.size
+  claim range_list(0, last_place).sum(index => @placed.get(item, index + 1)) == @named.get(item)
+
+  if @placed.rows.get(item) is some(row) {
+    prove every place, _ in row.nonzero {
+      @placed.get(item, place) != 0 and 1 <= place <= last_place
+    }
+
+    counts.total_by_key(row, last_place)
+  }
 }

@@ -135,6 +135,11 @@ test "every report still works after lists that were never added are withdrawn" 
       expect pair.wins + pair.losses + pair.ties <= table.weight()
     }
 
+    for item in table.items() {
+      places = table.places(item) else panic("each of a table's items has places")
+      expect if omitted == :last { places.sum() == table.weight() } else { places.sum() > 0 }
+    }
+
     expect table.circles().all(circle => circle.example.size == 3)
     expect table.rarely_compared(1).all(pair => pair.wins == 0 and pair.losses == 0)
     expect json.decode<Table<Int>>(json.encode(table)) == table
