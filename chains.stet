@@ -66,6 +66,7 @@ pub fn is_ahead(chains: [List<Int>], a: Int, b: Int) -> Bool { chains[a][b] > ch
 
 pub fn count_ahead_of(chains: [List<Int>], item: Int) -> Size {
   claim (result == 0) == every other in 0..chains.size { not is_ahead(chains, other, item) }
+  claim result == range_list(0, chains.size).count(other => is_ahead(chains, other, item))
 
   var count: Size = 0
   for other in 0..chains.size {
@@ -76,6 +77,8 @@ pub fn count_ahead_of(chains: [List<Int>], item: Int) -> Size {
 }
 
 pub fn count_behind(chains: [List<Int>], item: Int) -> Size {
+  claim result == range_list(0, chains.size).count(other => is_ahead(chains, item, other))
+
   var count: Size = 0
   for other in 0..chains.size {
     if is_ahead(chains, item, other) { count += 1 }
@@ -86,13 +89,14 @@ pub fn count_behind(chains: [List<Int>], item: Int) -> Size {
 
 // Lines the items up, and cuts the line wherever all that come before are ahead of all that follow.
 pub fn tiers(chains: [List<Int>]) -> List<List<Int>> {
-  proved require is_square(chains)
+  proved require is_square(chains) and is_transitive(chains)
   claim is_permutation(result.flat_map(tier => tier), range_list(0, chains.size))
   claim every tier in result {
     every item in tier { 0 <= item < chains.size }
   }
 
   claim are_separated(chains, result)
+  claim every tier in result { tier.size > 0 and is_inseparable(chains, tier) }
   claim every winner in 0..chains.size {
     if leads_all(chains, winner) { result.size > 0 and result[0] == [winner] }
   }
@@ -107,9 +111,11 @@ pub fn tiers(chains: [List<Int>]) -> List<List<Int>> {
       }
     }
 
+    invariant every tier in tiers { tier.size > 0 and is_inseparable(chains, tier) }
     invariant if start > 0 and leads_all(chains, order[0]) { tiers[0] == [order[0]] }
 
     end = tier_end(chains, order, start)
+    proof uncut_is_inseparable(chains, order, start, end)
     tiers.push(copy order[start..end])
     start = end
   }
@@ -119,7 +125,8 @@ pub fn tiers(chains: [List<Int>]) -> List<List<Int>> {
 
 // An item has fewer ahead of it than any item that it's ahead of, so this order follows the chains.
 fn line_up(chains: [List<Int>]) -> List<Int> {
-  proved require is_square(chains)
+  proved require is_square(chains) and is_transitive(chains)
+  claim follows_chains(chains, result)
   claim is_permutation(result, range_list(0, chains.size)) and result.size == chains.size
   claim every j in 0..result.size {
     0 <= result[j] < chains.size and every i in 0..j { result[i] != result[j] }
@@ -132,6 +139,11 @@ fn line_up(chains: [List<Int>]) -> List<Int> {
   ahead = List.filled_by(chains.size, item => count_ahead_of(chains, item))
   var order = List.filled_by(chains.size, item => Int(item))
   order.sort_by(item => ahead[item])
+  prove every a in 0..chains.size {
+    every b in 0..chains.size { not is_ahead(chains, a, b) or ahead[a] < ahead[b] }
+  } by {
+    fewer_are_ahead(chains, a, b)
+  }
 
   order
 }
@@ -144,6 +156,7 @@ fn tier_end(chains: [List<Int>], order: [Int], start: Size) -> Size {
     every j in result..order.size { is_ahead(chains, order[i], order[j]) }
   }
 
+  claim every cut in start + 1..result { is_bridged(chains, order, start, cut, result) }
   claim if every j in start + 1..order.size { is_ahead(chains, order[start], order[j]) } {
     result == start + 1
   }
@@ -156,9 +169,13 @@ fn tier_end(chains: [List<Int>], order: [Int], start: Size) -> Size {
       every j in end..order.size { is_ahead(chains, order[i], order[j]) }
     }
 
+    invariant every cut in start + 1..end { is_bridged(chains, order, start, cut, end) }
     decreases order.size - member
 
     for later in end..order.size {
+      invariant member < end <= order.size
+      invariant every cut in start + 1..end { is_bridged(chains, order, start, cut, end) }
+
       if not is_ahead(chains, order[member], order[later]) { end = later + 1 }
     }
 
@@ -233,6 +250,135 @@ pub spec fn are_separated(chains: [List<Int>], tiers: [List<Int>]) -> Bool {
       }
     }
   }
+}
+
+// Being ahead carries over, so it never goes round in a circle.
+pub spec fn is_transitive(chains: [List<Int>]) -> Bool {
+  opaque
+  every a in 0..chains.size {
+    every b in 0..chains.size {
+      every c in 0..chains.size {
+        if is_ahead(chains, a, b) and is_ahead(chains, b, c) { is_ahead(chains, a, c) }
+      }
+    }
+  }
+}
+
+spec fn follows_chains(chains: [List<Int>], order: [Int]) -> Bool {
+  every j in 0..order.size {
+    every i in 0..j { not is_ahead(chains, order[j], order[i]) }
+  }
+}
+
+// In order[start..end], some item before the cut isn't ahead of one after it.
+spec fn is_bridged(chains: [List<Int>], order: [Int], start: Int, cut: Int, end: Int) -> Bool {
+  any i in start..cut {
+    any j in cut..end { not is_ahead(chains, order[i], order[j]) }
+  }
+}
+
+// Some of the items, as a flag for each.
+pub data Group { inside: List<Bool> }
+
+// The chains separate each of a tier's items in the group from each of the tier's others.
+pub spec fn Group.splits(self, chains: [List<Int>], tier: [Int]) -> Bool {
+  @inside.size == chains.size and every a in tier {
+    every b in tier { @inside[a] == @inside[b] or chains[a][b] != chains[b][a] }
+  }
+}
+
+// However a tier is divided in two, the chains leave some pair across the divide unseparated.
+pub spec fn is_inseparable(chains: [List<Int>], tier: [Int]) -> Bool {
+  opaque
+  every group: Group {
+    if group.splits(chains, tier) {
+      every item in tier { group.inside[item] == group.inside[tier[0]] }
+    }
+  }
+}
+
+// Whatever is ahead of `a` is ahead of `b` too, and so is `a` itself.
+proof fn fewer_are_ahead(chains: [List<Int>], a: Int, b: Int) {
+  require is_square(chains), is_transitive(chains), 0 <= a < chains.size, 0 <= b < chains.size
+  claim if is_ahead(chains, a, b) {
+    range_list(0, chains.size).count(other => is_ahead(chains, other, a))
+      < range_list(0, chains.size).count(other => is_ahead(chains, other, b))
+  }
+}
+
+proof fn uncut_is_inseparable(chains: [List<Int>], order: [Int], start: Int, end: Int) {
+  require is_square(chains), is_transitive(chains), every item in order { 0 <= item < chains.size }
+  require follows_chains(chains, order), 0 <= start < end <= order.size
+  require every cut in start + 1..end { is_bridged(chains, order, start, cut, end) }
+  claim is_inseparable(chains, order[start..end])
+
+  prove every group: Group {
+    if group.splits(chains, order[start..end]) {
+      every i in start..end { group.inside[order[i]] == group.inside[order[start]] }
+    }
+  } by {
+    stays_on_one_side(chains, order, start, end, group, end)
+  }
+}
+
+// If order[done - 1] were the first on the other side, it would lie between the two items that
+// bridge the cut before it, and one of those would be ahead of the other after all.
+proof fn stays_on_one_side(
+  chains: [List<Int>],
+  order: [Int],
+  start: Int,
+  end: Int,
+  group: Group,
+  done: Int,
+) {
+  require is_square(chains), is_transitive(chains), every item in order { 0 <= item < chains.size }
+  require follows_chains(chains, order), 0 <= start < done <= end <= order.size
+  require every cut in start + 1..end { is_bridged(chains, order, start, cut, end) }
+  require group.splits(chains, order[start..end])
+  claim every i in start..done { group.inside[order[i]] == group.inside[order[start]] }
+  decreases done
+
+  cut = done - 1
+  if cut > start {
+    stays_on_one_side(chains, order, start, end, group, cut)
+    prove every j in start..end {
+      every i in start..j {
+        group.inside[order[i]] == group.inside[order[j]] or is_ahead(chains, order[i], order[j])
+      }
+    } by {
+      prove order[start..end][i - start] == order[i] and order[start..end][j - start] == order[j]
+    }
+
+    prove is_bridged(chains, order, start, cut, end)
+  }
+}
+
+// Two chains that meet make a chain, and that's why being ahead carries over.
+pub proof fn strongest_is_transitive(links: [List<Int>], chains: [List<Int>]) {
+  require is_square(links), is_square(chains), chains.size == links.size
+  require every from in 0..links.size { are_chains(links, from, chains[from], links.size) }
+  claim is_transitive(chains)
+
+  prove every a in 0..chains.size {
+    every b in 0..chains.size {
+      every c in 0..chains.size { chains[a][c] >= min(chains[a][b], chains[b][c]) }
+    }
+  } by {
+    chains_join(links, chains[a], chains[b], a, b, c)
+  }
+}
+
+// The items that `a` reaches more strongly than it reaches `c` are fenced in.
+proof fn chains_join(links: [List<Int>], from_a: [Int], from_b: [Int], a: Int, b: Int, c: Int) {
+  require are_chains(links, a, from_a, links.size),
+    are_chains(links, b, from_b, links.size),
+    0 <= c < links.size
+  claim from_a[c] >= min(from_a[b], from_b[c])
+
+  fence = Fence { inside: from_a.map(strength => strength > from_a[c]), strength: from_a[c] }
+  prove misses_no_chain(links, a, from_a, links.size)
+  prove fence.holds(links)
+  prove invents_no_chain(links, b, from_b)
 }
 
 // No chain leads to an item that no link leads to, so its own links put it ahead.

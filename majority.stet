@@ -35,6 +35,17 @@ pub fn Table.order_by_majority(self) -> MajorityOrder<Item> {
     }
   }
 
+  // And items are reported apart wherever they can be: no tier is empty, or could be split in two
+  // without parting a pair that the chains don't separate.
+  claim every tier in result.tiers { tier.size > 0 }
+  claim every tier in result.tiers {
+    every side: List<Item> {
+      if tier.any(item => side.has(item)) and not tier.all(item => side.has(item)) {
+        result.has_tie_across(tier, side)
+      }
+    }
+  }
+
   // The strengths are those of the strongest chains of the table's majorities.
   spec all = @items()
   claim every a in 0..all.size {
@@ -51,6 +62,7 @@ pub fn Table.order_by_majority(self) -> MajorityOrder<Item> {
   items = @items()
   links = @majorities(items)
   strengths = chains.strongest(links)
+  proof chains.strongest_is_transitive(links, strengths)
   tiers = chains.tiers(strengths)
 
   prove every winner in 0..items.size {
@@ -63,7 +75,7 @@ pub fn Table.order_by_majority(self) -> MajorityOrder<Item> {
     chains.unbeaten_leads_all(links, strengths, winner)
   }
 
-  MajorityOrder {
+  order = MajorityOrder {
     tiers: named(tiers, items),
     standings: tiers.flat_map(
       tier => tier.map(number => standing(strengths, number, items[number]))
@@ -71,6 +83,19 @@ pub fn Table.order_by_majority(self) -> MajorityOrder<Item> {
     numbers: numbered(items),
     strengths,
   }
+
+  prove every index in 0..tiers.size {
+    every side: List<Item> {
+      if order.tiers[index].any(item => side.has(item))
+          and not order.tiers[index].all(item => side.has(item)) {
+        order.has_tie_across(order.tiers[index], side)
+      }
+    }
+  } by {
+    tie_is_named(order, items, tiers[index], order.tiers[index], side)
+  }
+
+  order
 }
 
 // The margin of each item over each other, or 0 where it has no majority.
@@ -130,5 +155,49 @@ pub fn MajorityOrder.is_ahead(self, a: Item, b: Item) -> Bool { @strength(a, b) 
 pub spec fn Table.beats_all(self, winner: Item) -> Bool {
   @has(winner) and every other: Item {
     other == winner or not @has(other) or @wins(winner, other) > @wins(other, winner)
+  }
+}
+
+// The chains leave some item of a tier that's on this side unseparated from one that isn't.
+pub spec fn MajorityOrder.has_tie_across(self, tier: [Item], side: [Item]) -> Bool {
+  any a in tier {
+    any b in tier {
+      side.has(a) and not side.has(b) and @strength(a, b) == @strength(b, a)
+    }
+  }
+}
+
+// This carries `is_inseparable` over from a tier's numbers to its items.
+proof fn tie_is_named<Item: Key + Copy + Owned>(
+  order: MajorityOrder<Item>,
+  items: [Item],
+  numbers: [Int],
+  tier: [Item],
+  side: [Item],
+) {
+  require chains.is_square(order.strengths), order.strengths.size == items.size
+  require every number in 0..items.size { order.numbers.get(items[number]) == number }
+  require tier.size == numbers.size,
+    every at in 0..tier.size {
+      0 <= numbers[at] < items.size and tier[at] == items[numbers[at]]
+    }
+
+  require chains.is_inseparable(order.strengths, numbers)
+  claim if tier.any(item => side.has(item)) and not tier.all(item => side.has(item)) {
+    order.has_tie_across(tier, side)
+  }
+
+  group = chains.Group { inside: items.map(item => side.has(item)) }
+  prove every at in 0..tier.size { group.inside[numbers[at]] == side.has(tier[at]) }
+  if not order.has_tie_across(tier, side) {
+    prove every i in 0..tier.size {
+      every j in 0..tier.size {
+        side.has(tier[i]) == side.has(tier[j])
+          or order.strength(tier[i], tier[j]) != order.strength(tier[j], tier[i])
+      }
+    }
+
+    prove group.splits(order.strengths, numbers)
+    prove every at in 0..tier.size { group.inside[numbers[at]] == group.inside[numbers[0]] }
   }
 }
