@@ -197,6 +197,7 @@ fn numbered<Item: Key + Copy + Owned>(items: [Item]) -> Map<Item, Int> {
   }
 
   claim every number in 0..items.size { result.get(items[number]) == number }
+  claim every item, number in result { 0 <= number < items.size and items[number] == item }
 
   var numbers = Map<Item, Int>()
   for number, item in items { numbers[item] = number }

@@ -14,6 +14,8 @@ pub type MajorityOrder<Item: Key + Copy + Owned> {
   numbers: Map<Item, Int>,
   strengths: List<List<Int>>,
 }
+  claim every row in @strengths { row.size == @strengths.size }
+  claim every _, number in @numbers { 0 <= number < @strengths.size }
 
 // The range of places that an item could take, depending on how ties were broken.
 pub data Standing<Item> { item: Item, best_place: Int, worst_place: Int }
@@ -59,6 +61,13 @@ pub fn Table.order_by_majority(self) -> MajorityOrder<Item> {
   // Each item appears once.
   claim is_permutation(result.tiers.flat_map(tier => tier), @items())
 
+  // Its standing leaves room for just the items that are ahead of it, and those that are behind.
+  claim result.standings.map(each => each.item) == result.tiers.flat_map(tier => tier)
+  claim every each in result.standings {
+    each.best_place == 1 + all.count(other => result.is_ahead(other, each.item))
+      and each.worst_place == all.size - all.count(other => result.is_ahead(each.item, other))
+  }
+
   items = @items()
   links = @majorities(items)
   strengths = chains.strongest(links)
@@ -75,11 +84,10 @@ pub fn Table.order_by_majority(self) -> MajorityOrder<Item> {
     chains.unbeaten_leads_all(links, strengths, winner)
   }
 
+  in_order = tiers.flat_map(tier => tier)
   order = MajorityOrder {
     tiers: named(tiers, items),
-    standings: tiers.flat_map(
-      tier => tier.map(number => standing(strengths, number, items[number]))
-    ),
+    standings: in_order.map(number => standing(strengths, number, items[number])),
     numbers: numbered(items),
     strengths,
   }
@@ -93,6 +101,15 @@ pub fn Table.order_by_majority(self) -> MajorityOrder<Item> {
     }
   } by {
     tie_is_named(order, items, tiers[index], order.tiers[index], side)
+  }
+
+  prove every number in 0..items.size {
+    items.count(other => order.is_ahead(other, items[number]))
+        == chains.count_ahead_of(order.strengths, number)
+      and items.count(other => order.is_ahead(items[number], other))
+        == chains.count_behind(order.strengths, number)
+  } by {
+    counts_are_named(order, items, number)
   }
 
   order
@@ -131,6 +148,7 @@ fn named<Item: Key + Copy + Owned>(tiers: [List<Int>], items: [Item]) -> List<Li
   }
 
   claim is_permutation(result.flat_map(tier => tier), items)
+  claim result.flat_map(tier => tier) == tiers.flat_map(tier => tier).map(number => items[number])
 
   var named = List<List<Item>>()
   for done, tier in tiers {
@@ -147,6 +165,8 @@ fn named<Item: Key + Copy + Owned>(tiers: [List<Int>], items: [Item]) -> List<Li
 // The smallest margin in the strongest chain of majorities from one item to another. It's 0 if no
 // chain leads there, as for an item that isn't in the order.
 pub fn MajorityOrder.strength(self, from: Item, to: Item) -> Int {
+  claim never panics
+
   if @numbers.get(from) is some(a) and @numbers.get(to) is some(b) { @strengths[a][b] } else { 0 }
 }
 
@@ -200,4 +220,21 @@ proof fn tie_is_named<Item: Key + Copy + Owned>(
     prove group.splits(order.strengths, numbers)
     prove every at in 0..tier.size { group.inside[numbers[at]] == group.inside[numbers[0]] }
   }
+}
+
+proof fn counts_are_named<Item: Key + Copy + Owned>(
+  order: MajorityOrder<Item>,
+  items: [Item],
+  number: Int,
+) {
+  require chains.is_square(order.strengths),
+    order.strengths.size == items.size,
+    0 <= number < items.size
+  require every each in 0..items.size { order.numbers.get(items[each]) == each }
+  claim items.count(other => order.is_ahead(other, items[number]))
+    == range_list(0, items.size).count(other => chains.is_ahead(order.strengths, other, number))
+  claim items.count(other => order.is_ahead(items[number], other))
+    == range_list(0, items.size).count(other => chains.is_ahead(order.strengths, number, other))
+
+  prove range_list(0, items.size).map(each => items[each]) == items
 }
