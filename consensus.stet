@@ -164,9 +164,8 @@ pub fn Table.ties(self, a: Item, b: Item) -> Int { @last.tied(a, b) + @unjudged.
 pub fn Table.places(self, item: Item) -> List<Int>? {
   claim (result is not none) == @has(item)
   claim if result is some(counts) {
-    counts.size == @items().size and every index, times in counts {
-      times == @put_in(item, index + 1) + share(index + 1 == counts.size, @omitted_as_last(item))
-    }
+    counts.size == @items().size
+      and every index, times in counts { times == @took(item, index + 1, counts.size) }
   }
 
   // No place is dropped: each ranking that names the item, or omits it as last, is counted once.
@@ -219,6 +218,11 @@ pub spec fn Table.put_in(self, item: Item, place: Size) -> Int {
 // The weight of the rankings that omit an item, and count it as last.
 pub spec fn Table.omitted_as_last(self, item: Item) -> Int { @last.omitting(item) }
 
+// How often an item took a place, by being put there or by being omitted as last.
+pub spec fn Table.took(self, item: Item, place: Size, last_place: Size) -> Int {
+  @put_in(item, place) + share(place == last_place, @omitted_as_last(item))
+}
+
 // This table has the counts of `before`, with a ranking counted `amount` more times. It's
 // about all items, including those that the table hasn't met.
 pub spec fn Table.is_plus(self, before: Table<Item>, ranking: Ranking<Item>, amount: Int) -> Bool {
@@ -263,9 +267,8 @@ proof fn places_add_up<Item: Key + Ordered + Copy + Owned>(table: Table<Item>, i
   require table.has(item)
 
   spec count = table.items().size
-  claim range_list(0, count).sum(
-    index => table.put_in(item, index + 1) + share(index + 1 == count, table.omitted_as_last(item))
-  ) == table.naming(item) + table.omitted_as_last(item)
+  claim range_list(0, count).sum(index => table.took(item, index + 1, count))
+    == table.naming(item) + table.omitted_as_last(item)
 
   pigeonhole(table.last.named.nonzero.keys(), key => key, table.items())
   pigeonhole(table.unjudged.named.nonzero.keys(), key => key, table.items())
@@ -276,7 +279,7 @@ proof fn places_add_up<Item: Key + Ordered + Copy + Owned>(table: Table<Item>, i
   sum_differs_at(
     range_list(0, count),
     count - 1,
-    index => table.put_in(item, index + 1) + share(index + 1 == count, table.omitted_as_last(item)),
+    index => table.took(item, index + 1, count),
     index => table.put_in(item, index + 1),
   )
 }

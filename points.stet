@@ -10,12 +10,15 @@ pub data PointsOrder<Item: Key> {
 // ranking is complete, that's the order of the Borda count. Being unjudged is worth 0, as the
 // middle of a ranking is.
 pub fn Table.order_by_points(self) -> PointsOrder<Item> {
+  claim result.is_by_points() and every item: Item { result.points.has(item) == @has(item) }
+
   items = @items()
 
   // Add up wins(a, b) - wins(b, a) without visiting the pairs that were never named together. For
   // such a pair, it's just the difference in how often the rankings in `last` named each item.
   all_named = items.sum(item => i128(@last.named.get(item)))
   var points = Map.of(items, item => (item, i128(items.size) * @last.named.get(item) - all_named))
+  prove every item: Item { points.has(item) == items.has(item) }
   score_pairs(edit points, @last)
   score_pairs(edit points, @unjudged)
   PointsOrder.of(points)
@@ -25,6 +28,8 @@ fn score_pairs<Item: Key + Ordered + Copy + Owned>(
   edit points: Map<Item, i128>,
   tally: Tally<Item>,
 ) {
+  claim every item: Item { points.has(item) == (old points).has(item) }
+
   for winner, row in tally.above.rows {
     for loser, count in row.nonzero {
       points[winner] += count
@@ -36,22 +41,85 @@ fn score_pairs<Item: Key + Ordered + Copy + Owned>(
 // An item gets scale[0] for each first place, scale[1] for each second, and so on, as `places`
 // counts them. A place beyond the end of the scale gets nothing.
 pub fn Table.order_by_scale(self, scale: [Int]) -> PointsOrder<Item> {
-  items = @items()
-  paid_places = scale.first_items(items.size)
-  PointsOrder.of(Map.of(items, item => {
-    var points: i128 = 0
-    for index, worth in paid_places {
-      points += i128(worth) * @times_placed(item, index + 1, last_place: items.size)
-    }
+  claim result.is_by_points() and every item: Item { result.points.has(item) == @has(item) }
+  claim every item, points in result.points { points == @pay(item, scale, @items().size) }
 
-    (item, points)
-  }))
+  items = @items()
+  points = Map.of(items, item => (item, @paid(item, scale, last_place: items.size)))
+  prove every item: Item { points.has(item) == items.has(item) }
+  PointsOrder.of(points)
+}
+
+fn Table.paid(self, item: Item, scale: [Int], last_place: Size) -> i128 {
+  claim result == @pay(item, scale, last_place)
+
+  var points: i128 = 0
+  for index, worth in scale.first_items(last_place) {
+    invariant points == range_list(0, index).sum(at => scale[at] * @took(item, at + 1, last_place))
+
+    points += i128(worth) * @times_placed(item, index + 1, last_place)
+  }
+
+  points
 }
 
 // Tied items stay in the order that the map has them.
 fn PointsOrder.of<Item: Key + Copy + Owned>(take points: Map<Item, i128>) -> PointsOrder<Item> {
+  claim identical(result.points, old points) and result.is_by_points()
+
   var items = points.keys()
   items.sort_by(item => -points[item])
   tiers = items.chunks_by(item => points[item]).map(tier => copy tier)
+  prove every item in items { points.has(item) }
+  proof runs_descend(items, points)
+  prove tiers == items.chunks_by(item => points[item])
   PointsOrder { tiers, points }
+}
+
+// The rest is for the claims above, and is never compiled.
+
+pub spec fn Table.pay(self, item: Item, scale: [Int], last_place: Size) -> Int {
+  range_list(0, min(scale.size, last_place)).sum(at => scale[at] * @took(item, at + 1, last_place))
+}
+
+// Each item is listed once. Two share a tier if they have the same points, and otherwise the one
+// with more comes first.
+pub spec fn PointsOrder.is_by_points<Item: Key + Copy + Owned>(self) -> Bool {
+  is_permutation(@tiers.flat_map(tier => tier), @points.keys())
+    and (every tier in @tiers {
+      tier.size > 0 and every item in tier { @points.get(item) == @points.get(tier[0]) }
+    })
+    and every j in 0..@tiers.size {
+      every i in 0..j {
+        (@points.get(@tiers[i][0]) else 0) > (@points.get(@tiers[j][0]) else 0)
+      }
+    }
+}
+
+proof fn runs_descend<Item: Key + Copy + Owned>(items: [Item], points: Map<Item, i128>) {
+  require every item in items { points.has(item) }
+  require every j in 0..items.size {
+    every i in 0..j { points[items[i]] >= points[items[j]] }
+  }
+
+  spec runs = items.chunks_by(item => points[item])
+  claim rankings.flattened(runs) == items
+  claim every run in runs {
+    every item in run { items.has(item) and points.get(item) == points.get(run[0]) }
+  }
+
+  claim every j in 0..runs.size {
+    every i in 0..j {
+      (points.get(runs[i][0]) else 0) > (points.get(runs[j][0]) else 0)
+    }
+  }
+
+  decreases items.size
+
+  if items.size > 0 {
+    end = runs[0].size
+    prove runs == [items[..end]] + items[end..].chunks_by(item => points[item])
+    prove every item in items[end..] { points[item] < points[items[0]] }
+    runs_descend(items[end..], points)
+  }
 }

@@ -1,6 +1,6 @@
 // Laws about several calls. This file is only here for its proofs, and users can't import it.
 import json
-import ./consensus { HeadToHead, MajorityOrder, Omitted, Ranking, Table }
+import ./consensus { HeadToHead, MajorityOrder, Omitted, PointsOrder, Ranking, Table }
 import ./ranking { flattened, has_no_repeat }
 import ./tally { Tally, same_tallies, share }
 
@@ -123,6 +123,12 @@ pub fn withdrawing_undoes_adding(table: Table<Text>, ranking: Ranking<Text>) -> 
 
 // Generic code is proved for the types that it's used with, so these use it with Text.
 pub fn majority_order(table: Table<Text>) -> MajorityOrder<Text> { table.order_by_majority() }
+
+pub fn points_order(table: Table<Text>) -> PointsOrder<Text> { table.order_by_points() }
+
+pub fn scale_order(table: Table<Text>, scale: [Int]) -> PointsOrder<Text> {
+  table.order_by_scale(scale)
+}
 
 pub fn head_to_head(table: Table<Text>, a: Text, b: Text) -> HeadToHead<Text> {
   table.head_to_head(a, b)
