@@ -102,6 +102,8 @@ pub spec fn Grid.row_total(self, a: A) -> Int {
   if @rows.get(a) is some(row) { row.total() } else { 0 }
 }
 
+pub spec fn Grid.column_total(self, b: B) -> Int { @rows.values().sum(row => row.get(b)) }
+
 pub proof fn same_counts<K: Key + Copy + Owned>(a: Counts<K>, b: Counts<K>) {
   require every k: K { a.get(k) == b.get(k) }
   claim a == b
@@ -173,6 +175,32 @@ pub proof fn total_by_key(counts: Counts<Size>, last: Size) {
         at,
         entry => if 1 <= entry.key <= last { entry.value } else { 0 },
         entry => if 1 <= entry.key <= last - 1 { entry.value } else { 0 },
+      )
+    }
+  }
+}
+
+// Looking up each of some keys finds each of those keys' values once.
+pub proof fn sum_by_keys<K: Key + Copy + Owned, V: Owned + Copy>(
+  map: Map<K, V>,
+  keys: [K],
+  f: fn(V) -> Int,
+) {
+  require keys.all_distinct(key => key)
+  claim keys.sum(key => if map.get(key) is some(value) { f(value) } else { 0 })
+    == map.entry_list().sum(entry => if keys.has(entry.key) { f(entry.value) } else { 0 })
+  decreases keys.size
+
+  if keys.last() is some(last) {
+    rest = keys[..keys.size - 1]
+    sum_by_keys(map, rest, f)
+    entries = map.entry_list()
+    if entries.find_where(entry => entry.key == last) is some(at) {
+      sum_differs_at(
+        entries,
+        at,
+        entry => if keys.has(entry.key) { f(entry.value) } else { 0 },
+        entry => if rest.has(entry.key) { f(entry.value) } else { 0 },
       )
     }
   }

@@ -11,6 +11,9 @@ pub data PointsOrder<Item: Key> {
 // middle of a ranking is.
 pub fn Table.order_by_points(self) -> PointsOrder<Item> {
   claim result.is_by_points() and every item: Item { result.points.has(item) == @has(item) }
+  claim every item, points in result.points {
+    points == @items().sum(other => @wins(item, other) - @wins(other, item))
+  }
 
   items = @items()
 
@@ -19,8 +22,23 @@ pub fn Table.order_by_points(self) -> PointsOrder<Item> {
   all_named = items.sum(item => i128(@last.named.get(item)))
   var points = Map.of(items, item => (item, i128(items.size) * @last.named.get(item) - all_named))
   prove every item: Item { points.has(item) == items.has(item) }
+  prove every item in items {
+    points[item] == items.size * @last.named.get(item) - all_named
+  }
+
+  spec unpaired = points
   score_pairs(edit points, @last)
   score_pairs(edit points, @unjudged)
+  prove every item in items {
+    points[item] == unpaired[item] + @last.net_lead(item) + @unjudged.net_lead(item)
+  }
+
+  prove every item in items {
+    points[item] == items.sum(other => @wins(item, other) - @wins(other, item))
+  } by {
+    margins_add_up(self, item)
+  }
+
   PointsOrder.of(points)
 }
 
@@ -29,9 +47,28 @@ fn score_pairs<Item: Key + Ordered + Copy + Owned>(
   tally: Tally<Item>,
 ) {
   claim every item: Item { points.has(item) == (old points).has(item) }
+  claim every item, before in old points { points[item] == before + tally.net_lead(item) }
 
   for winner, row in tally.above.rows {
+    invariant every item: Item { points.has(item) == (old points).has(item) }
+    invariant every item, before in old points {
+      points[item]
+        == before
+          + share(not _rest.has(item), tally.above.row_total(item))
+          - tally.above.column_total(item)
+          + _rest.entry_list().sum(entry => entry.value.get(item))
+    }
+
+    spec start = points
     for loser, count in row.nonzero {
+      invariant every item: Item { points.has(item) == (old points).has(item) }
+      invariant every item, before in start {
+        points[item]
+          == before
+            + share(item == winner, row.total() - _rest.entry_list().sum(entry => entry.value))
+            - share(not _rest.has(item), row.get(item))
+      }
+
       points[winner] += count
       points[loser] -= count
     }
@@ -122,4 +159,24 @@ proof fn runs_descend<Item: Key + Copy + Owned>(items: [Item], points: Map<Item,
     prove every item in items[end..] { points[item] < points[items[0]] }
     runs_descend(items[end..], points)
   }
+}
+
+proof fn margins_add_up<Item: Key + Ordered + Copy + Owned>(table: Table<Item>, item: Item) {
+  spec items = table.items()
+  claim items.sum(other => table.wins(item, other) - table.wins(other, item))
+    == items.size * table.last.named.get(item)
+      - items.sum(other => table.last.named.get(other))
+      + table.last.net_lead(item)
+      + table.unjudged.net_lead(item)
+
+  table.last.leads_add_up(item, items)
+  table.unjudged.leads_add_up(item, items)
+  sum_same(
+    items,
+    other => table.wins(item, other) - table.wins(other, item),
+    other => table.last.named.get(item)
+      - table.last.named.get(other)
+      + table.last.lead(item, other)
+      + table.unjudged.lead(item, other),
+  )
 }

@@ -302,6 +302,11 @@ pub spec fn share(applies: Bool, amount: Int) -> Int {
   if applies { amount } else { 0 }
 }
 
+// An item's leads over all the others, added up.
+pub spec fn Tally.net_lead(self, item: Item) -> Int {
+  @above.row_total(item) - @above.column_total(item)
+}
+
 // No two items are named, apart or together, by more than the whole weight, and there are no more
 // places than items.
 pub spec fn Tally.is_consistent(self) -> Bool {
@@ -452,4 +457,31 @@ pub proof fn Tally.places_add_up(self, item: Item, last_place: Size) {
 
     counts.total_by_key(row, last_place)
   }
+}
+
+pub proof fn Tally.leads_add_up(self, item: Item, items: [Item]) {
+  require items.all_distinct(each => each), every each, _ in @named.nonzero { items.has(each) }
+  claim items.sum(other => @lead(item, other)) == @net_lead(item)
+
+  prove items.sum(other => @above.get(item, other)) == @above.row_total(item) by {
+    if @above.rows.get(item) is some(row) {
+      prove every other, _ in row.nonzero { @above.get(item, other) != 0 and items.has(other) }
+      counts.sum_by_keys(row.nonzero, items, count => count)
+    }
+  }
+
+  prove every other, row in @above.rows { items.has(other) } by {
+    prove @above.get(other, row.nonzero.key_at(0)) != 0
+  }
+
+  counts.sum_by_keys(@above.rows, items, row => row.get(item))
+  prove @above.rows.entry_list()
+      .sum(entry => if items.has(entry.key) { entry.value.get(item) } else { 0 })
+    == @above.column_total(item)
+  sum_same(
+    items,
+    other => @above.get(other, item),
+    other => if @above.rows.get(other) is some(row) { row.get(item) } else { 0 },
+  )
+  prove items.sum(other => @above.get(other, item)) == @above.column_total(item)
 }
