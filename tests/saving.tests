@@ -1,6 +1,7 @@
 import bytes
 import consensus { Ranking, Table }
 import json
+import random
 import ./model { Ballot, table_of }
 
 test "a table reads back as it was written" (ballots: List<Ballot>) {
@@ -61,4 +62,34 @@ test "only the items that a list could have named make room for a place" {
     + `"unjudged":{"weight":1,"placed":[[1,1,1]],"above":[],"level":[]}}`
   expect json.try_decode<Table<Text>>(saved) is none
   expect json.try_decode<Table<Text>>(saved.replace("[0,2,1]", "[0,1,1]")) is not none
+}
+
+test "with a digit changed, a table is refused, or else it adds up and gives every report" (
+  ballots: List<Ballot>,
+  seed: u32,
+) {
+  saved = json.encode(table_of(ballots.first_items(4)))
+  digits = List.filled_by(saved.size, at => at).filter(at => saved[at].is_digit())
+  var rng = random.new(seed)
+  for _ in 0..10 {
+    at = digits[rng.below(digits.size)]
+    changed = "{saved[..at]}{rng.below(10)}{saved[at + 1..]}"
+    table = json.try_decode<Table<Int>>(changed) else continue
+
+    for pair in table.rarely_compared(Int.max_value()) {
+      expect pair.wins + pair.losses + pair.ties <= table.weight()
+    }
+
+    for tiers in [
+      table.order_by_majority().tiers,
+      table.order_by_points().tiers,
+      table.order_by_scale([2, 1]).tiers,
+    ] {
+      expect tiers.flat_map(tier => tier).sorted() == table.items()
+      expect table.disagreements(tiers).all(pair => pair.losses > 0)
+    }
+
+    expect table.circles().all(circle => circle.example.size >= 3)
+    expect json.decode<Table<Int>>(json.encode(table)) == table
+  }
 }

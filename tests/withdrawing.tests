@@ -1,5 +1,6 @@
 import consensus { NotInTable, Omitted, Ranking, Table }
 import json
+import random
 import ./model { Ballot, table_of }
 
 type Step = add(Ballot) | withdraw(u8)
@@ -144,4 +145,68 @@ test "every report still works after lists that were never added are withdrawn" 
     expect table.rarely_compared(1).all(pair => pair.wins == 0 and pair.losses == 0)
     expect json.decode<Table<Int>>(json.encode(table)) == table
   }
+}
+
+// A list of four items at most, and how many times it's counted, which may be below 0.
+type Entry { grades: [Int; 4], times: Int }
+
+fn total(entries: [Entry], holds: fn([Int; 4]) -> Bool) -> Int {
+  entries.sum(entry => if holds(entry.grades) { entry.times } else { 0 })
+}
+
+// Whether no way of treating an item or a pair happened less than never, and each place exists.
+fn is_possible(entries: [Entry]) -> Bool {
+  item_count = [0, 1, 2, 3].count(item => total(entries, grades => grades[item] > 0) > 0)
+  for a in 0..4 {
+    for ahead in 0..4 {
+      times =
+        total(entries, grades => grades[a] > 0 and grades.count(it => it > grades[a]) == ahead)
+      if times < 0 or (times > 0 and ahead >= item_count) { return false }
+    }
+
+    for b in 0..4 {
+      if total(entries, grades => grades[a] > grades[b] > 0) < 0
+          or total(entries, grades => grades[a] == grades[b] > 0) < 0
+          or total(entries, grades => grades[a] > grades[b] == 0) < 0
+          or total(entries, grades => grades[a] == grades[b] == 0) < 0 {
+        return false
+      }
+    }
+  }
+
+  true
+}
+
+test "of all lists of four items, just those that would leave impossible counts are refused" (
+  seed: u32,
+  omitted: Omitted,
+) {
+  // Short lists with few ties are the likeliest to fit counts that they had no part in.
+  var rng = random.new(seed), table = Table<Int>.new(), entries = List<Entry>()
+  for _ in 0..rng.below(12) {
+    var grades = [0; 4]
+    for _ in 0..1 + rng.below(4) { grades[rng.below(4)] = 1 + rng.below(4) }
+    entries.push(Entry { grades, times: 1 + rng.below(2) })
+  }
+
+  for entry in entries { table.add(entry.ranking(omitted)) }
+
+  var codes = List.filled_by(256, code => Int(code))
+  rng.shuffle(edit codes)
+  for code in codes {
+    stranger = Entry { grades: [code / 64, code / 16 % 4, code / 4 % 4, code % 4], times: 1 }
+    after = entries + [Entry { ..stranger, times: -1 }]
+    if is_possible(after) {
+      expect table.withdraw(stranger.ranking(omitted)) succeeds
+      entries = after
+      expect json.decode<Table<Int>>(json.encode(table)) == table
+    } else {
+      expect table.withdraw(stranger.ranking(omitted)) fails NotInTable {}
+    }
+  }
+}
+
+fn Entry.ranking(self, omitted: Omitted) -> Ranking<Int> {
+  tiers = [4, 3, 2, 1].map(grade => [0, 1, 2, 3].filter(item => @grades[item] == grade))
+  Ranking.with_ties(tiers, omitted, @times)
 }
