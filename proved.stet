@@ -107,8 +107,41 @@ pub fn adding_is_merging(table: Table<Text>, ranking: Ranking<Text>) -> Bool {
   added == merged
 }
 
-// The table may be any at all, so with the laws above, this covers a ranking that was added long
-// ago.
+// Equal tables may keep their counts in different orders. This shows that it makes no difference,
+// so the laws here can be applied one after another.
+pub fn equal_tables_merge_alike(a: Table<Text>, b: Table<Text>, other: Table<Text>) -> Bool {
+  claim if a == b and a.weight() + other.weight() <= Int.max_value() { succeeds and result }
+
+  if a != b { return false }
+  var left = copy a, right = copy b
+  left.merge(other)
+  right.merge(other)
+  proof equal_sums(a.last, b.last, other.last, left.last, right.last)
+  proof equal_sums(a.unjudged, b.unjudged, other.unjudged, left.unjudged, right.unjudged)
+  left == right
+}
+
+// With the laws above, this covers a ranking that was added long ago: `later` is any table that
+// comes out equal to adding the ranking last.
+pub fn withdrawing_later_undoes_adding(
+  table: Table<Text>,
+  ranking: Ranking<Text>,
+  later: Table<Text>,
+) -> Bool {
+  claim if table.weight() + ranking.weight <= Int.max_value() { succeeds and result }
+
+  var added = copy table, changed = copy later
+  added.add(ranking)
+  if later != added { return true }
+  proof equal_tallies(later.last, added.last)
+  proof equal_tallies(later.unjudged, added.unjudged)
+  proof added_is_held(later.last, table.last, ranking)
+  proof added_is_held(later.unjudged, table.unjudged, ranking)
+  changed.withdraw(ranking)
+  proof same_tables(changed, table)
+  changed == table
+}
+
 pub fn withdrawing_undoes_adding(table: Table<Text>, ranking: Ranking<Text>) -> Bool {
   claim if table.weight() + ranking.weight <= Int.max_value() { succeeds and result }
 
@@ -148,6 +181,19 @@ proof fn same_tables(a: Table<Text>, b: Table<Text>) {
 }
 
 type Counted = Tally<Text>
+
+proof fn equal_tallies(a: Counted, b: Counted) {
+  require a == b
+  claim a.has_same_counts(b)
+}
+
+proof fn equal_sums(a: Counted, b: Counted, other: Counted, left: Counted, right: Counted) {
+  require a == b, left.is_sum(a, other), right.is_sum(b, other)
+  claim left == right
+
+  equal_tallies(a, b)
+  same_tallies(left, right)
+}
 
 proof fn sums_associate(
   a: Counted,
