@@ -149,12 +149,24 @@ fn Tally.count(edit self, places: Map<Item, Size>, amount: Int) {
   }
 }
 
-// Whether each count that a ranking adds to is at least its weight. That includes the counts of
-// what it omits, which aren't stored, but mustn't go negative either.
+// Whether withdrawing a ranking would leave no count negative, and no place beyond the last.
 fn Tally.covers(self, places: Map<Item, Size>, weight: Int) -> Bool {
   require weight >= 0
   proved require @is_consistent()
   claim result == @could_hold(places, weight)
+
+  if not @covers_items(places, weight) { return false }
+
+  // Places only run short if some item leaves.
+  left = @items_left(places, weight)
+  if left < @named.nonzero.size and not @has_places_within(left, places, weight) { return false }
+  @covers_omitted_pairs(places, weight)
+}
+
+// Whether each count that a ranking adds to is at least its weight. That includes the counts for
+// each item that it omits, which aren't stored, but mustn't go negative either.
+fn Tally.covers_items(self, places: Map<Item, Size>, weight: Int) -> Bool {
+  claim result == @could_hold_items(places, weight)
 
   if @weight < weight { return false }
   for a, place in places {
@@ -171,10 +183,7 @@ fn Tally.covers(self, places: Map<Item, Size>, weight: Int) -> Bool {
     if places.any((a, _) => @named_without(a, omitted) < weight) { return false }
   }
 
-  // Places only run short if some item leaves.
-  left = @items_left(places, weight)
-  if left < @named.nonzero.size and not @has_places_within(left, places, weight) { return false }
-  @covers_omitted_pairs(places, weight)
+  true
 }
 
 // How many items would still be named, if a ranking were withdrawn.
@@ -358,6 +367,12 @@ pub spec fn Tally.is_sum(self, left: Tally<Item>, right: Tally<Item>) -> Bool {
 
 pub spec fn Tally.could_hold(self, places: Map<Item, Size>, weight: Int) -> Bool {
   opaque
+  @could_hold_items(places, weight)
+    and @could_end_at(@items_left(places, weight), places, weight)
+    and @could_omit_pairs(places, weight)
+}
+
+spec fn Tally.could_hold_items(self, places: Map<Item, Size>, weight: Int) -> Bool {
   @weight >= weight
     and (every a, place in places {
       @named.get(a) >= weight
@@ -367,12 +382,10 @@ pub spec fn Tally.could_hold(self, places: Map<Item, Size>, weight: Int) -> Bool
             and (place != other_place or not (a < b) or @level.get(a, b) >= weight)
         }
     })
-    and (every b, _ in @named.nonzero {
+    and every b, _ in @named.nonzero {
       places.has(b)
         or (@omitting(b) >= weight and every a, _ in places { @named_without(a, b) >= weight })
-    })
-    and @could_omit_pairs(places, weight)
-    and @could_end_at(@items_left(places, weight), places, weight)
+    }
 }
 
 spec fn Tally.could_end_at(self, last_place: Int, places: Map<Item, Size>, weight: Int) -> Bool {
