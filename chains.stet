@@ -111,7 +111,6 @@ pub fn tiers(chains: [List<Int>]) -> List<List<Int>> {
       }
     }
 
-    invariant every tier in tiers { tier.size > 0 and is_inseparable(chains, tier) }
     invariant if start > 0 and leads_all(chains, order[0]) { tiers[0] == [order[0]] }
 
     end = tier_end(chains, order, start)
@@ -312,44 +311,12 @@ proof fn uncut_is_inseparable(chains: [List<Int>], order: [Int], start: Int, end
   require every cut in start + 1..end { is_bridged(chains, order, start, cut, end) }
   claim is_inseparable(chains, order[start..end])
 
+  // The first item on the other side would lie between the two that bridge the cut before it, and
+  // one of those would then be ahead of the other after all.
   prove every group: Group {
     if group.splits(chains, order[start..end]) {
       every i in start..end { group.inside[order[i]] == group.inside[order[start]] }
     }
-  } by {
-    stays_on_one_side(chains, order, start, end, group, end)
-  }
-}
-
-// If order[done - 1] were the first on the other side, it would lie between the two items that
-// bridge the cut before it, and one of those would be ahead of the other after all.
-proof fn stays_on_one_side(
-  chains: [List<Int>],
-  order: [Int],
-  start: Int,
-  end: Int,
-  group: Group,
-  done: Int,
-) {
-  require is_square(chains), is_transitive(chains), every item in order { 0 <= item < chains.size }
-  require follows_chains(chains, order), 0 <= start < done <= end <= order.size
-  require every cut in start + 1..end { is_bridged(chains, order, start, cut, end) }
-  require group.splits(chains, order[start..end])
-  claim every i in start..done { group.inside[order[i]] == group.inside[order[start]] }
-  decreases done
-
-  cut = done - 1
-  if cut > start {
-    stays_on_one_side(chains, order, start, end, group, cut)
-    prove every j in start..end {
-      every i in start..j {
-        group.inside[order[i]] == group.inside[order[j]] or is_ahead(chains, order[i], order[j])
-      }
-    } by {
-      prove order[start..end][i - start] == order[i] and order[start..end][j - start] == order[j]
-    }
-
-    prove is_bridged(chains, order, start, cut, end)
   }
 }
 

@@ -153,10 +153,7 @@ pub proof fn counts_kept_keys<K: Key + Copy + Owned>(part: Map<K, Int>, whole: M
   claim whole.entry_list().count(entry => part.has(entry.key)) == part.size
 
   kept = whole.keys().filter(key => part.has(key))
-  prove whole.keys().all_distinct(key => key)
-  prove kept.all_distinct(key => key)
   pigeonhole(kept, key => key, part.keys())
-  prove every key in part.keys() { kept.has(key) }
   pigeonhole(part.keys(), key => key, kept)
 }
 
@@ -166,18 +163,7 @@ pub proof fn total_by_key(counts: Counts<Size>, last: Size) {
     == counts.nonzero.entry_list()
       .sum(entry => if 1 <= entry.key <= last { entry.value } else { 0 })
 
-  if last > 0 {
-    total_by_key(counts, last - 1)
-    entries = counts.nonzero.entry_list()
-    if entries.find_where(entry => entry.key == last) is some(at) {
-      sum_differs_at(
-        entries,
-        at,
-        entry => if 1 <= entry.key <= last { entry.value } else { 0 },
-        entry => if 1 <= entry.key <= last - 1 { entry.value } else { 0 },
-      )
-    }
-  }
+  if last > 0 { total_by_key(counts, last - 1) }
 }
 
 // Looking up each of some keys finds each of those keys' values once.

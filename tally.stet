@@ -434,7 +434,7 @@ pub proof fn same_tallies<Item: Key + Ordered + Copy + Owned>(a: Tally<Item>, b:
   counts.same_counts(a.named, b.named)
   counts.same_grids(a.placed, b.placed)
   counts.same_grids(a.above, b.above)
-  counts.same_grids(a.level, b.level)
+  counts.same_grids(a.level, b.level)  // The prover can find this one, but a reader would miss it.
 }
 
 pub proof fn counts_items_left<Item: Key + Ordered + Copy + Owned>(
@@ -453,8 +453,6 @@ pub proof fn counts_items_left<Item: Key + Ordered + Copy + Owned>(
   prove every a, times in before.named.nonzero {
     after.named.nonzero.has(a) == (times > weight or not places.has(a))
   }
-
-  prove every a, _ in after.named.nonzero { before.named.nonzero.has(a) }
 
   counts.counts_kept_keys(after.named.nonzero, before.named.nonzero)
 }
