@@ -1,5 +1,7 @@
 // The Schulze method, on items that are numbered from 0. A chain is as strong as its weakest link.
 
+part proofs/chains
+
 // Given the strength of the link from each item to each other, or 0 where there's none, returns the
 // strength of the strongest chain.
 //
@@ -293,75 +295,5 @@ pub spec fn is_inseparable(chains: [List<Int>], tier: [Int]) -> Bool {
     if group.splits(chains, tier) {
       every item in tier { group.inside[item] == group.inside[tier[0]] }
     }
-  }
-}
-
-// Whatever is ahead of `a` is ahead of `b` too, and so is `a` itself.
-proof fn fewer_are_ahead(chains: [List<Int>], a: Int, b: Int) {
-  require is_square(chains), is_transitive(chains), 0 <= a < chains.size, 0 <= b < chains.size
-  claim if is_ahead(chains, a, b) {
-    range_list(0, chains.size).count(other => is_ahead(chains, other, a))
-      < range_list(0, chains.size).count(other => is_ahead(chains, other, b))
-  }
-}
-
-proof fn uncut_is_inseparable(chains: [List<Int>], order: [Int], start: Int, end: Int) {
-  require is_square(chains), is_transitive(chains), every item in order { 0 <= item < chains.size }
-  require follows_chains(chains, order), 0 <= start < end <= order.size
-  require every cut in start + 1..end { is_bridged(chains, order, start, cut, end) }
-  claim is_inseparable(chains, order[start..end])
-
-  // The first item on the other side would lie between the two that bridge the cut before it, and
-  // one of those would then be ahead of the other after all.
-  prove every group: Group {
-    if group.splits(chains, order[start..end]) {
-      every i in start..end { group.inside[order[i]] == group.inside[order[start]] }
-    }
-  }
-}
-
-// Two chains that meet make a chain, and that's why being ahead carries over.
-pub proof fn strongest_is_transitive(links: [List<Int>], chains: [List<Int>]) {
-  require is_square(links), is_square(chains), chains.size == links.size
-  require every from in 0..links.size { are_chains(links, from, chains[from], links.size) }
-  claim is_transitive(chains)
-
-  prove every a in 0..chains.size {
-    every b in 0..chains.size {
-      every c in 0..chains.size { chains[a][c] >= min(chains[a][b], chains[b][c]) }
-    }
-  } by {
-    chains_join(links, chains[a], chains[b], a, b, c)
-  }
-}
-
-// The items that `a` reaches more strongly than it reaches `c` are fenced in.
-proof fn chains_join(links: [List<Int>], from_a: [Int], from_b: [Int], a: Int, b: Int, c: Int) {
-  require are_chains(links, a, from_a, links.size),
-    are_chains(links, b, from_b, links.size),
-    0 <= c < links.size
-  claim from_a[c] >= min(from_a[b], from_b[c])
-
-  fence = Fence { inside: from_a.map(strength => strength > from_a[c]), strength: from_a[c] }
-  prove misses_no_chain(links, a, from_a, links.size)
-  prove fence.holds(links)
-  prove invents_no_chain(links, b, from_b)
-}
-
-// No chain leads to an item that no link leads to, so its own links put it ahead.
-pub proof fn unbeaten_leads_all(links: [List<Int>], chains: [List<Int>], winner: Int) {
-  require is_square(links), chains.size == links.size, 0 <= winner < links.size
-  require every from in 0..links.size { are_chains(links, from, chains[from], links.size) }
-  require every other in 0..links.size {
-    other == winner or (links[winner][other] > 0 and links[other][winner] == 0)
-  }
-
-  claim leads_all(chains, winner)
-
-  fence = Fence { inside: range_list(0, links.size).map(item => item != winner), strength: 0 }
-  prove fence.holds(links)
-  prove every other in 0..links.size { other == winner or is_ahead(chains, winner, other) } by {
-    prove invents_no_chain(links, other, chains[other])
-    prove misses_no_chain(links, winner, chains[winner], links.size)
   }
 }

@@ -2,7 +2,7 @@
 
 pub module
 
-part points, majority, pairs, circles, saving
+part points, majority, pairs, circles, saving, proofs/consensus
 
 import ./ranking as rankings
 import ./tally { Tally, share }
@@ -261,25 +261,4 @@ pub spec fn Table.is_sum(self, left: Table<Item>, right: Table<Item>) -> Bool {
           and @ties(a, b) == left.ties(a, b) + right.ties(a, b)
       }
     }
-}
-
-proof fn places_add_up<Item: Key + Ordered + Copy + Owned>(table: Table<Item>, item: Item) {
-  require table.has(item)
-
-  spec count = table.items().size
-  claim range_list(0, count).sum(index => table.took(item, index + 1, count))
-    == table.naming(item) + table.omitted_as_last(item)
-
-  pigeonhole(table.last.named.nonzero.keys(), key => key, table.items())
-  pigeonhole(table.unjudged.named.nonzero.keys(), key => key, table.items())
-  table.last.places_add_up(item, count)
-  table.unjudged.places_add_up(item, count)
-  prove count > 0
-  prove range_list(0, count).sum(index => table.put_in(item, index + 1)) == table.naming(item)
-  sum_differs_at(
-    range_list(0, count),
-    count - 1,
-    index => table.took(item, index + 1, count),
-    index => table.put_in(item, index + 1),
-  )
 }

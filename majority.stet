@@ -186,55 +186,3 @@ pub spec fn MajorityOrder.has_tie_across(self, tier: [Item], side: [Item]) -> Bo
     }
   }
 }
-
-// This carries `is_inseparable` over from a tier's numbers to its items.
-proof fn tie_is_named<Item: Key + Copy + Owned>(
-  order: MajorityOrder<Item>,
-  items: [Item],
-  numbers: [Int],
-  tier: [Item],
-  side: [Item],
-) {
-  require chains.is_square(order.strengths), order.strengths.size == items.size
-  require every number in 0..items.size { order.numbers.get(items[number]) == number }
-  require tier.size == numbers.size,
-    every at in 0..tier.size {
-      0 <= numbers[at] < items.size and tier[at] == items[numbers[at]]
-    }
-
-  require chains.is_inseparable(order.strengths, numbers)
-  claim if tier.any(item => side.has(item)) and not tier.all(item => side.has(item)) {
-    order.has_tie_across(tier, side)
-  }
-
-  group = chains.Group { inside: items.map(item => side.has(item)) }
-  prove every at in 0..tier.size { group.inside[numbers[at]] == side.has(tier[at]) }
-  if not order.has_tie_across(tier, side) {
-    prove every i in 0..tier.size {
-      every j in 0..tier.size {
-        side.has(tier[i]) == side.has(tier[j])
-          or order.strength(tier[i], tier[j]) != order.strength(tier[j], tier[i])
-      }
-    }
-
-    prove group.splits(order.strengths, numbers)
-    prove every at in 0..tier.size { group.inside[numbers[at]] == group.inside[numbers[0]] }
-  }
-}
-
-proof fn counts_are_named<Item: Key + Copy + Owned>(
-  order: MajorityOrder<Item>,
-  items: [Item],
-  number: Int,
-) {
-  require chains.is_square(order.strengths),
-    order.strengths.size == items.size,
-    0 <= number < items.size
-  require every each in 0..items.size { order.numbers.get(items[each]) == each }
-  claim items.count(other => order.is_ahead(other, items[number]))
-    == range_list(0, items.size).count(other => chains.is_ahead(order.strengths, other, number))
-  claim items.count(other => order.is_ahead(items[number], other))
-    == range_list(0, items.size).count(other => chains.is_ahead(order.strengths, number, other))
-
-  prove range_list(0, items.size).map(each => items[each]) == items
-}

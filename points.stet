@@ -132,51 +132,3 @@ pub spec fn PointsOrder.is_by_points<Item: Key + Copy + Owned>(self) -> Bool {
       }
     }
 }
-
-proof fn runs_descend<Item: Key + Copy + Owned>(items: [Item], points: Map<Item, i128>) {
-  require every item in items { points.has(item) }
-  require every j in 0..items.size {
-    every i in 0..j { points[items[i]] >= points[items[j]] }
-  }
-
-  spec runs = items.chunks_by(item => points[item])
-  claim rankings.flattened(runs) == items
-  claim every run in runs {
-    every item in run { items.has(item) and points.get(item) == points.get(run[0]) }
-  }
-
-  claim every j in 0..runs.size {
-    every i in 0..j {
-      (points.get(runs[i][0]) else 0) > (points.get(runs[j][0]) else 0)
-    }
-  }
-
-  decreases items.size
-
-  if items.size > 0 {
-    end = runs[0].size
-    prove runs == [items[..end]] + items[end..].chunks_by(item => points[item])
-    prove every item in items[end..] { points[item] < points[items[0]] }
-    runs_descend(items[end..], points)
-  }
-}
-
-proof fn margins_add_up<Item: Key + Ordered + Copy + Owned>(table: Table<Item>, item: Item) {
-  spec items = table.items()
-  claim items.sum(other => table.wins(item, other) - table.wins(other, item))
-    == items.size * table.last.named.get(item)
-      - items.sum(other => table.last.named.get(other))
-      + table.last.net_lead(item)
-      + table.unjudged.net_lead(item)
-
-  table.last.leads_add_up(item, items)
-  table.unjudged.leads_add_up(item, items)
-  sum_same(
-    items,
-    other => table.wins(item, other) - table.wins(other, item),
-    other => table.last.named.get(item)
-      - table.last.named.get(other)
-      + table.last.lead(item, other)
-      + table.unjudged.lead(item, other),
-  )
-}

@@ -1,0 +1,73 @@
+// Lemmas for the claims in tally.stet.
+part of tally
+
+pub proof fn same_tallies<Item: Key + Ordered + Copy + Owned>(a: Tally<Item>, b: Tally<Item>) {
+  require a.has_same_counts(b)
+  claim a == b
+
+  // No field stores a zero, so each is decided by its counts.
+  counts.same_counts(a.named, b.named)
+  counts.same_grids(a.placed, b.placed)
+  counts.same_grids(a.above, b.above)
+  counts.same_grids(a.level, b.level)  // The prover can find this one, but a reader would miss it.
+}
+
+pub proof fn counts_items_left<Item: Key + Ordered + Copy + Owned>(
+  before: Tally<Item>,
+  after: Tally<Item>,
+  places: Map<Item, Size>,
+  weight: Int,
+) {
+  require weight >= 0
+  require every a: Item {
+    after.named.get(a) == before.named.get(a) - share(places.has(a), weight)
+  }
+
+  claim before.items_left(places, weight) == after.named.nonzero.size
+
+  prove every a, times in before.named.nonzero {
+    after.named.nonzero.has(a) == (times > weight or not places.has(a))
+  }
+
+  counts.counts_kept_keys(after.named.nonzero, before.named.nonzero)
+}
+
+pub proof fn Tally.places_add_up(self, item: Item, last_place: Size) {
+  require @is_consistent(), last_place >= @named.nonzero.size
+  claim range_list(0, last_place).sum(index => @placed.get(item, index + 1)) == @named.get(item)
+
+  if @placed.rows.get(item) is some(row) {
+    prove every place, _ in row.nonzero {
+      @placed.get(item, place) != 0 and 1 <= place <= last_place
+    }
+
+    counts.total_by_key(row, last_place)
+  }
+}
+
+pub proof fn Tally.leads_add_up(self, item: Item, items: [Item]) {
+  require items.all_distinct(each => each), every each, _ in @named.nonzero { items.has(each) }
+  claim items.sum(other => @lead(item, other)) == @net_lead(item)
+
+  prove items.sum(other => @above.get(item, other)) == @above.row_total(item) by {
+    if @above.rows.get(item) is some(row) {
+      prove every other, _ in row.nonzero { @above.get(item, other) != 0 and items.has(other) }
+      counts.sum_by_keys(row.nonzero, items, count => count)
+    }
+  }
+
+  prove every other, row in @above.rows { items.has(other) } by {
+    prove @above.get(other, row.nonzero.key_at(0)) != 0
+  }
+
+  counts.sum_by_keys(@above.rows, items, row => row.get(item))
+  prove @above.rows.entry_list()
+      .sum(entry => if items.has(entry.key) { entry.value.get(item) } else { 0 })
+    == @above.column_total(item)
+  sum_same(
+    items,
+    other => @above.get(other, item),
+    other => if @above.rows.get(other) is some(row) { row.get(item) } else { 0 },
+  )
+  prove items.sum(other => @above.get(other, item)) == @above.column_total(item)
+}
