@@ -50,16 +50,16 @@ pub fn Tally.tied(self, a: Item, b: Item) -> Int {
 // Of the weight that names both items, how much more puts `a` above `b` than below it.
 pub fn Tally.lead(self, a: Item, b: Item) -> Int { @above.get(a, b) - @above.get(b, a) }
 
-// The weight that names `a` and omits `b`, which is another item.
-pub fn Tally.named_without(self, a: Item, b: Item) -> Int {
-  @named.get(a) - @above.get(a, b) - @above.get(b, a) - @tied(a, b)
+// The weight that names both of two different items.
+fn Tally.together(self, a: Item, b: Item) -> Int {
+  @above.get(a, b) + @above.get(b, a) + @tied(a, b)
 }
+
+// The weight that names `a` and omits `b`, which is another item.
+pub fn Tally.named_without(self, a: Item, b: Item) -> Int { @named.get(a) - @together(a, b) }
 
 // The weight that omits an item.
 pub fn Tally.omitting(self, item: Item) -> Int { @weight - @named.get(item) }
-
-// The weight that omits both of two different items.
-fn Tally.omitting_both(self, a: Item, b: Item) -> Int { @omitting(b) - @named_without(a, b) }
 
 pub fn Tally.add(edit self, ranking: Ranking<Item>) {
   claim @is_plus(old self, ranking.places, ranking.weight)
@@ -179,10 +179,14 @@ fn Tally.covers_items(self, places: Map<Item, Size>, weight: Int) -> Bool {
     }
   }
 
-  for omitted, _ in @named.nonzero {
+  for omitted, omitted_named in @named.nonzero {
     if places.has(omitted) { continue }
     if @omitting(omitted) < weight { return false }
-    if places.any((a, _) => @named_without(a, omitted) < weight) { return false }
+    for a, _ in places {
+      // A pair is named together no more often than either item is, which often saves the lookup.
+      spare = @named.get(a) - weight
+      if spare < omitted_named and spare < @together(a, omitted) { return false }
+    }
   }
 
   true
@@ -219,14 +223,18 @@ fn Tally.covers_omitted_pairs(self, places: Map<Item, Size>, weight: Int) -> Boo
   for a, often in @named.nonzero {
     invariant every x, _ in @named.nonzero {
       every y, _ in @named.nonzero {
-        _rest.has(x) or @named.get(y) > @named.get(x) or @could_omit_pair(places, weight, x, y)
+        _rest.has(x)
+          or @named.get(y) > @named.get(x)
+          or (@named.get(y) == @named.get(x) and x < y)
+          or @could_omit_pair(places, weight, x, y)
       }
     }
 
     if often <= left / 2 or places.has(a) { continue }
     for b, less_often in @named.nonzero {
-      if less_often <= left - often or less_often > often or a == b or places.has(b) { continue }
-      if @omitting_both(a, b) < weight { return false }
+      is_lesser = less_often < often or (less_often == often and b < a)
+      if less_often <= left - often or not is_lesser or places.has(b) { continue }
+      if @together(a, b) < less_often - (left - often) { return false }
     }
   }
 
@@ -317,6 +325,9 @@ pub spec fn share(applies: Bool, amount: Int) -> Int {
 pub spec fn Tally.net_lead(self, item: Item) -> Int {
   @above.row_total(item) - @above.column_total(item)
 }
+
+// The weight that omits both of two different items.
+spec fn Tally.omitting_both(self, a: Item, b: Item) -> Int { @omitting(b) - @named_without(a, b) }
 
 // No two items are named, apart or together, by more than the whole weight, and there are no more
 // places than items.
