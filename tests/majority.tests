@@ -23,6 +23,9 @@ test "the majority order follows the strongest chains" (ballots: List<Ballot>) {
   expect in_order.sorted() == items
   for index, tier in order.tiers {
     expect tier.sorted() == items.filter(item => model.has_chain(joins, tier[0], item, 1))
+    expect tier == tier.sorted_by(
+      item => (items.count(other => strengths[other][item] > strengths[item][other]), item)
+    )
     for later in order.tiers[index + 1..] {
       expect tier.all(a => later.all(b => strengths[a][b] > strengths[b][a]))
     }
