@@ -19,7 +19,8 @@
 2. Tables merge exactly: I get the same table however I split up, order and merge my lists.
 3. Withdrawing a list that I added undoes it completely.
 4. An item that beats every other head to head comes first, alone, in the majority order.
-5. Items that the method can't separate are reported as tied, and no item is lost or repeated.
+5. Items that the method can't separate are reported as tied, a tier is no wider than that needs,
+   and no item is lost or repeated.
 6. A change that's refused leaves my table as it was.
 7. A pair's wins, losses and ties are never negative, and never add up to more than the table's
    weight, whatever I withdraw or read from a file.

@@ -41,7 +41,7 @@ A list is given best first. Its items can be any values that have `==` and `<` a
 
 Tables can be compared with `==`, and written and read by `json` and `bytes`, so one can be kept, or merged on another machine.
 
-**Withdraw only what you added.** The table doesn't keep the lists, so it can't always tell. A list that fits the counts is subtracted, and adding it again repairs that.
+**Withdraw only what you added.** The table doesn't keep the lists, so it can't always tell. A list that fits the counts is subtracted, and adding it again repairs that. A saved table is checked in the same way as it's read, so damage that leaves its counts possible isn't noticed.
 
 **A tier can be wide.** Two items that the chains can't separate always share a tier, and so does all that's between them. An item that was never compared therefore ties the whole order. `standings` then gives each item's best and worst possible place, and `rarely_compared` shows what to ask about next.
 
@@ -51,20 +51,36 @@ A table grows with the pairs that have been named together, and not with the num
 | Lists | Items | Adding all | By points | By majority | Each other report | Withdrawing one |
 |-|-|-|-|-|-|-|
 | 1,000,000 of 10 | 20 | 2 s | under 1 ms | under 1 ms | under 1 ms | 10 µs |
-| 10,000 of 5 | 1,000 | 25 ms | 3 ms | 0.5 s | 0.2 s | 0.5 ms |
-| 10 of 1,000 | 3,000 | 1 s | 0.1 s | 14 s | 3 to 5 s | 0.7 s |
+| 10,000 of 5 | 1,000 | 25 ms | 3 ms | 0.5 s | 0.2 s | 0.4 ms |
+| 10 of 1,000 | 3,000 | 1 s | 0.1 s | 14 s | 3 to 5 s | 0.5 s |
 
-The last peaks at 700 MB. For n items, the majority order's time grows as n³, and the other reports' at most as n².
+The last peaks at 700 MB. For n items, the majority order's time grows as n³, and the other reports' at most as n². Withdrawing a list also checks the pairs of often-named items that it omits, so a short list takes longer in a table of long ones: 0.15 s for a list of 5 among lists of 1,000.
 
 ## What's proved
-The proofs are for tables of `Text`, and for calls that return. The same code runs for other types, and most tests use `Int`.
+The proofs are for tables of `Text`, and for calls that return. The same code runs for other types, and most tests use `Int`. The laws about several calls are in proved.stet, and the lemmas are in proofs/.
 
-- Adding or withdrawing a `Ranking` changes the wins and ties of every pair by exactly what it says, times its weight. Merging adds up the two tables' wins and ties.
+**Lists and tables**
+- `Ranking.of` and `Ranking.with_ties` accept just the lists that repeat no item and whose weight isn't negative. The ranking has the items, places, weight and treatment of omitted items that you gave.
+- Adding or withdrawing a list changes each pair's wins and ties, and each item's places, by exactly what the list says, times its weight. That includes the items that it omits, and those that the table hasn't met. Merging adds up all of two tables' counts.
+- A table has just the items that are named by some weight, and `items` gives each once, in ascending order.
 - Tables come out `==` however lists are ordered, split up and merged, as long as the total weight fits.
-- Withdrawing a list that was just added succeeds, and restores the table. Since order doesn't matter, that holds for one added earlier too, if all that was withdrawn meanwhile had been added.
-- An add, a merge or a withdrawal that's refused changes nothing. No table has a negative number of wins or ties, even one that was read from a file.
+- Withdrawing a list that was added succeeds, and gives the table that there would have been without it. That holds whatever was added or merged since, if all that was withdrawn meanwhile had been added.
+- An add, a merge or a withdrawal that's refused changes nothing.
+- In every table, whatever was withdrawn from it or read from a file, no count is negative, and a pair's wins, losses and ties add up to no more than the table's weight. An item's `places` add up to the weight that names it or omits it as last, so none is dropped.
+
+**Orders**
 - An item that beats every other head to head is alone in the first tier of the majority order.
-- The majority order has each item exactly once, and its strengths are those of the strongest chains. Two items are in different tiers only if the chains separate them.
+- The majority order has each item exactly once, and its strengths are those of the strongest chains. Each item is ahead of all those in later tiers.
+- Its tiers are as small as they can be: none is empty, and any way of splitting one would part two items that the chains don't separate.
+- An item's best and worst place in `standings` leave room for just the items that are ahead of it and behind it.
+- Both orders by points have each item exactly once, with most points first, and tie just the items whose points are equal. The points are exactly the wins less the defeats, or what the scale pays for the item's places.
+
+The proofs don't say that a table's counts could have come from real lists, if it was read from a file or a list that was never added was withdrawn from it.
 
 ## What's only tested
-These are compared with a plain model that keeps every list: turning a list into a `Ranking`, which items a table has, places, both orders by points, that the majority order's tiers are as small as they can be, standings, circles, disagreements and rarely compared pairs. That a saved table reads back is tested too. Indexes and sums that aren't proved are checked at run time.
+- Circles, disagreements, rarely compared pairs, and the order of the items within a tier. These are compared with a plain model that keeps every list, on six items. Circles and the majority order are also tested on up to 90.
+- That a saved table is accepted and reads back the same, and that equal tables are saved alike.
+- Just which lists that were never added `withdraw` refuses, and the index that `Repeated` reports.
+
+## What's checked at run time
+Indexes and sums that aren't proved safe are checked as the code runs, so a slip there would panic, and not give a wrong answer.
