@@ -138,7 +138,8 @@ pub fn withdrawing_later_undoes_adding(
   proof added_is_held(later.last, table.last, ranking)
   proof added_is_held(later.unjudged, table.unjudged, ranking)
   changed.withdraw(ranking)
-  proof same_tables(changed, table)
+  proof minus_undoes_plus(table.last, added.last, later.last, changed.last, ranking)
+  proof minus_undoes_plus(table.unjudged, added.unjudged, later.unjudged, changed.unjudged, ranking)
   changed == table
 }
 
@@ -234,6 +235,23 @@ proof fn plus_is_sum(
   }
 
   same_tallies(added, merged)
+}
+
+proof fn minus_undoes_plus(
+  before: Counted,
+  added: Counted,
+  later: Counted,
+  after: Counted,
+  ranking: Ranking<Text>,
+) {
+  require later == added
+  require (identical(added, before) and identical(after, later))
+    or (added.is_plus(before, ranking.places, ranking.weight)
+      and after.is_plus(later, ranking.places, -ranking.weight))
+  claim after == before
+
+  equal_tallies(later, added)
+  same_tallies(after, before)
 }
 
 proof fn added_is_held(after: Counted, before: Counted, ranking: Ranking<Text>) {
