@@ -12,5 +12,5 @@ stet add "$package" me/consensus > /dev/null
 sed -n '/^```stet$/,/^```$/p' "$package/README.md" | grep -v '^```' > src/main.stet
 stet release
 
-test "$(stet run)" = "tea
+test "$(out/main)" = "tea
 cocoa = coffee"

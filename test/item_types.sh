@@ -1,0 +1,63 @@
+#!/bin/sh
+# Releases a program that uses all of the package, on many types of item. It must have none of the
+# package's claims to prove: that would be done anew for each type, and fails for some.
+set -eu
+
+package=$PWD
+user=$(mktemp -d)
+trap 'rm -rf "$user"' EXIT
+cd "$user"
+
+stet new . tool empty > /dev/null
+stet add "$package" me/consensus > /dev/null
+cat > src/main.stet <<'PROGRAM'
+import bytes { Anywhere, Bytes }
+import json { Json }
+import me/consensus { Ranking, Table }
+
+data Page { site: Text, number: u32 }
+Page is Ordered
+Page is Json, Bytes
+
+fn is_usable<Item: Key + Ordered + Copy + Owned + Json + Bytes<Anywhere>>(a: Item, b: Item) -> Bool {
+  var table = Table<Item>.new()
+  table.add(Ranking<Item>.of([a, b], :last, weight: 2))
+  table.add(Ranking<Item>.with_ties([[a, b]], :unjudged))
+  table.merge(json.decode<Table<Item>>(json.encode(table)))
+  table.withdraw(Ranking<Item>.of([a, b], :last))
+
+  order = table.order_by_majority()
+  order.tiers == [[a], [b]]
+    and order.is_ahead(a, b)
+    and table.order_by_points().tiers == order.tiers
+    and table.order_by_scale([1]).tiers == order.tiers
+    and table.places(b) == [2, 3]
+    and table.circles().is_empty()
+    and table.disagreements([[b], [a]]) == [table.head_to_head(b, a)]
+    and table.rarely_compared(6).size == 1
+    and bytes.try_decode<Table<Item>>(bytes.encode(table)) == table
+}
+
+fn main() {
+  are_usable = [
+    is_usable<Text>("tea", ""),
+    is_usable<Int>(Int.max_value(), Int.min_value()),
+    is_usable<u64>(u64.max_value(), 0),
+    is_usable<Moment>(Moment.from_ms(2), Moment.from_ms(1)),
+    is_usable<Page>(Page { site: "a", number: 2 }, Page { site: "a", number: 1 }),
+    is_usable<List<u8>>([255], []),
+    is_usable<List<Text>>(["a", "b"], ["a"]),
+  ]
+
+  Console.print("{are_usable.all(it => it)}")
+}
+PROGRAM
+
+stet accept > /dev/null
+if ! stet release > release.txt 2>&1 || grep -q '^Proved' release.txt; then
+  cat release.txt
+  echo "The user's release failed, or had claims to prove."
+  exit 1
+fi
+
+test "$(out/main)" = true
