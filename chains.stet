@@ -9,19 +9,23 @@ part proofs/chains
 // a time, so that a large matrix is read from memory once for each batch, and not for each item.
 pub fn strongest(links: [List<Int>], batch_size: Size = 16) -> List<List<Int>> {
   require batch_size > 0
-  proved require is_square(links)
-  claim result.size == links.size and is_square(result)
-  claim every from in 0..links.size { are_chains(links, from, result[from], links.size) }
+  claim if is_square(links) {
+    result.size == links.size
+      and is_square(result)
+      and every from in 0..links.size { are_chains(links, from, result[from], links.size) }
+  }
 
   var chains = copy links, start = 0
   while start < links.size {
-    invariant every from in 0..links.size { are_chains(links, from, chains[from], start) }
+    invariant if is_square(links) {
+      every from in 0..links.size { are_chains(links, from, chains[from], start) }
+    }
 
     end = min(start + batch_size, links.size)
     var batch = List<List<Int>>()
     for via in start..end {
       // Each item's chains have to pass through all the earlier items before others can use them.
-      invariant batch.size == via - start and is_batch(links, start, batch)
+      invariant batch.size == via - start and if is_square(links) { is_batch(links, start, batch) }
 
       var onward = copy chains[via]
       pass_through(edit onward, start, batch, proof_only(links), proof_only(via))
@@ -47,11 +51,12 @@ fn pass_through(
   links: ProofOnly<List<List<Int>>>,
   from: ProofOnly<Int>,
 ) {
-  proved require is_square(links) and is_batch(links, start, batch)
-  proved require are_chains(links, from, row, start)
-  claim are_chains(links, from, row, start + batch.size)
+  spec is_ready = is_batch(links, start, batch) and are_chains(links, from, old row, start)
+  claim if is_ready { are_chains(links, from, row, start + batch.size) }
 
   for offset, onward in batch {
+    invariant if is_ready { are_chains(links, from, row, start + offset) }
+
     strength = row[start + offset]
     if strength > 0 { extend(edit row, strength, onward) }
   }
@@ -64,7 +69,7 @@ simd fn extend(edit row: [Int], strength: Int, onward: [Int]) {
   for to in 0..row.size { row[to] = max(row[to], min(strength, onward[to])) }
 }
 
-pub fn is_ahead(chains: [List<Int>], a: Int, b: Int) -> Bool { chains[a][b] > chains[b][a] }
+fn outranks(chains: [List<Int>], a: Int, b: Int) -> Bool { chains[a][b] > chains[b][a] }
 
 pub fn count_ahead_of(chains: [List<Int>], item: Int) -> Size {
   claim (result == 0) == every other in 0..chains.size { not is_ahead(chains, other, item) }
@@ -72,7 +77,7 @@ pub fn count_ahead_of(chains: [List<Int>], item: Int) -> Size {
 
   var count: Size = 0
   for other in 0..chains.size {
-    if is_ahead(chains, other, item) { count += 1 }
+    if outranks(chains, other, item) { count += 1 }
   }
 
   count
@@ -83,7 +88,7 @@ pub fn count_behind(chains: [List<Int>], item: Int) -> Size {
 
   var count: Size = 0
   for other in 0..chains.size {
-    if is_ahead(chains, item, other) { count += 1 }
+    if outranks(chains, item, other) { count += 1 }
   }
 
   count
@@ -91,16 +96,21 @@ pub fn count_behind(chains: [List<Int>], item: Int) -> Size {
 
 // Lines the items up, and cuts the line wherever all that come before are ahead of all that follow.
 pub fn tiers(chains: [List<Int>]) -> List<List<Int>> {
-  proved require is_square(chains) and is_transitive(chains)
   claim is_permutation(result.flat_map(tier => tier), range_list(0, chains.size))
   claim every tier in result {
     every item in tier { 0 <= item < chains.size }
   }
 
   claim are_separated(chains, result)
-  claim every tier in result { tier.size > 0 and is_inseparable(chains, tier) }
+  claim every tier in result { tier.size > 0 }
+  claim if is_transitive(chains) {
+    every tier in result { is_inseparable(chains, tier) }
+  }
+
   claim every winner in 0..chains.size {
-    if leads_all(chains, winner) { result.size > 0 and result[0] == [winner] }
+    if is_transitive(chains) and leads_all(chains, winner) {
+      result.size > 0 and result[0] == [winner]
+    }
   }
 
   order = line_up(chains)
@@ -116,7 +126,7 @@ pub fn tiers(chains: [List<Int>]) -> List<List<Int>> {
     invariant if start > 0 and leads_all(chains, order[0]) { tiers[0] == [order[0]] }
 
     end = tier_end(chains, order, start)
-    proof uncut_is_inseparable(chains, order, start, end)
+    proof if is_transitive(chains) { uncut_is_inseparable(chains, order, start, end) }
     tiers.push(copy order[start..end])
     start = end
   }
@@ -126,24 +136,25 @@ pub fn tiers(chains: [List<Int>]) -> List<List<Int>> {
 
 // An item has fewer ahead of it than any item that it's ahead of, so this order follows the chains.
 fn line_up(chains: [List<Int>]) -> List<Int> {
-  proved require is_square(chains) and is_transitive(chains)
-  claim follows_chains(chains, result)
+  claim if is_transitive(chains) { follows_chains(chains, result) }
   claim is_permutation(result, range_list(0, chains.size)) and result.size == chains.size
   claim every j in 0..result.size {
     0 <= result[j] < chains.size and every i in 0..j { result[i] != result[j] }
   }
 
   claim every winner in 0..chains.size {
-    if leads_all(chains, winner) { result[0] == winner }
+    if is_transitive(chains) and leads_all(chains, winner) { result[0] == winner }
   }
 
   ahead = List.filled_by(chains.size, item => count_ahead_of(chains, item))
   var order = List.filled_by(chains.size, item => Int(item))
   order.sort_by(item => ahead[item])
   prove every a in 0..chains.size {
-    every b in 0..chains.size { not is_ahead(chains, a, b) or ahead[a] < ahead[b] }
+    every b in 0..chains.size {
+      if is_transitive(chains) and is_ahead(chains, a, b) { ahead[a] < ahead[b] }
+    }
   } by {
-    fewer_are_ahead(chains, a, b)
+    if is_transitive(chains) { fewer_are_ahead(chains, a, b) }
   }
 
   order
@@ -177,7 +188,7 @@ fn tier_end(chains: [List<Int>], order: [Int], start: Size) -> Size {
       invariant member < end <= order.size
       invariant every cut in start + 1..end { is_bridged(chains, order, start, cut, end) }
 
-      if not is_ahead(chains, order[member], order[later]) { end = later + 1 }
+      if not outranks(chains, order[member], order[later]) { end = later + 1 }
     }
 
     member += 1
@@ -222,7 +233,7 @@ pub spec fn invents_no_chain(links: [List<Int>], from: Int, row: [Int]) -> Bool 
   }
 }
 
-pub data Fence { inside: List<Bool>, strength: Int }
+pub spec data Fence { inside: List<Bool>, strength: Int }
 
 // No link that leaves the group is stronger than the fence.
 pub spec fn Fence.holds(self, links: [List<Int>]) -> Bool {
@@ -237,6 +248,14 @@ spec fn is_batch(links: [List<Int>], start: Int, batch: [List<Int>]) -> Bool {
   every offset in 0..batch.size {
     are_chains(links, start + offset, batch[offset], start + offset)
   }
+}
+
+pub spec fn is_ahead(chains: [List<Int>], a: Int, b: Int) -> Bool {
+  0 <= a < chains.size
+    and 0 <= b < chains.size
+    and b < chains[a].size
+    and a < chains[b].size
+    and chains[a][b] > chains[b][a]
 }
 
 pub spec fn leads_all(chains: [List<Int>], winner: Int) -> Bool {
@@ -256,7 +275,7 @@ pub spec fn are_separated(chains: [List<Int>], tiers: [List<Int>]) -> Bool {
 // Being ahead carries over, so it never goes round in a circle.
 pub spec fn is_transitive(chains: [List<Int>]) -> Bool {
   opaque
-  every a in 0..chains.size {
+  is_square(chains) and every a in 0..chains.size {
     every b in 0..chains.size {
       every c in 0..chains.size {
         if is_ahead(chains, a, b) and is_ahead(chains, b, c) { is_ahead(chains, a, c) }
@@ -279,7 +298,7 @@ spec fn is_bridged(chains: [List<Int>], order: [Int], start: Int, cut: Int, end:
 }
 
 // Some of the items, as a flag for each.
-pub data Group { inside: List<Bool> }
+pub spec data Group { inside: List<Bool> }
 
 // The chains separate each of a tier's items in the group from each of the tier's others.
 pub spec fn Group.splits(self, chains: [List<Int>], tier: [Int]) -> Bool {

@@ -191,11 +191,10 @@ fn Table.item_count(self) -> Size {
 
 // Finds each item's index in a list.
 fn numbered<Item: Key + Copy + Owned>(items: [Item]) -> Map<Item, Int> {
-  proved require every j in 0..items.size {
-    every i in 0..j { items[i] != items[j] }
+  claim if rankings.has_no_repeat(items) {
+    every number in 0..items.size { result.get(items[number]) == number }
   }
 
-  claim every number in 0..items.size { result.get(items[number]) == number }
   claim every item, number in result { 0 <= number < items.size and items[number] == item }
 
   var numbers = Map<Item, Int>()

@@ -14,8 +14,8 @@ pub type MajorityOrder<Item: Key + Copy + Owned> {
   numbers: Map<Item, Int>,
   strengths: List<List<Int>>,
 }
-  claim every row in @strengths { row.size == @strengths.size }
-  claim every _, number in @numbers { 0 <= number < @strengths.size }
+  where strengths.all(row => row.size == strengths.size)
+    and numbers.all((_, number) => 0 <= number < strengths.size)
 
 // The range of places that an item could take, depending on how ties were broken.
 pub data Standing<Item> { item: Item, best_place: Int, worst_place: Int }
@@ -136,18 +136,16 @@ fn standing<Item: Owned>(strengths: [List<Int>], number: Int, take item: Item) -
 }
 
 fn named<Item: Key + Copy + Owned>(tiers: [List<Int>], items: [Item]) -> List<List<Item>> {
-  proved require every tier in tiers {
-    every number in tier { 0 <= number < items.size }
-  }
-
-  proved require is_permutation(tiers.flat_map(tier => tier), range_list(0, items.size))
   claim result.size == tiers.size
   claim every i in 0..tiers.size {
     result[i].size == tiers[i].size
       and every at in 0..tiers[i].size { result[i][at] == items[tiers[i][at]] }
   }
 
-  claim is_permutation(result.flat_map(tier => tier), items)
+  claim if is_permutation(tiers.flat_map(tier => tier), range_list(0, items.size)) {
+    is_permutation(result.flat_map(tier => tier), items)
+  }
+
   claim result.flat_map(tier => tier) == tiers.flat_map(tier => tier).map(number => items[number])
 
   var named = List<List<Item>>()
