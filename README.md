@@ -59,6 +59,8 @@ The last peaks at 700 MB. For n items, the majority order's time grows as n³, a
 ## What's proved
 The proofs are for tables of `Text`, and for calls that return. The same code runs for other types, and most tests use `Int`. The laws about several calls are in proved.stet, and the lemmas are in proofs/.
 
+Your release doesn't have to prove any of this again. If a claim of your own relies on it, note that many of the package's start with `if @is_valid()`. That's proved of a new table, of one that's read, and after each change.
+
 **Lists and tables**
 - `Ranking.of` and `Ranking.with_ties` accept just the lists that repeat no item and whose weight isn't negative. The ranking has the items, places, weight and treatment of omitted items that you gave.
 - Adding or withdrawing a list changes each pair's wins and ties, and each item's places, by exactly what the list says, times its weight. That includes the items that it omits, and those that the table hasn't met. Merging adds up all of two tables' counts.
@@ -80,7 +82,8 @@ The proofs don't say that a table's counts could have come from real lists, if i
 ## What's only tested
 - Circles, disagreements, rarely compared pairs, and the order of the items within a tier. These are compared with a plain model that keeps every list, on six items. Circles and the majority order are also tested on up to 90.
 - That a saved table is accepted and reads back the same, and that equal tables are saved alike.
+- That a program which imports the package can be released, with seven types of item.
 - Just which lists that were never added `withdraw` refuses, and the index that `Repeated` reports.
 
 ## What's checked at run time
-Indexes and sums that aren't proved safe are checked as the code runs, so a slip there would panic, and not give a wrong answer.
+Indexes and sums that aren't proved safe are checked as the code runs, as are the range of a ranking's places and the shape of a majority order, so a slip there would panic, and not give a wrong answer.

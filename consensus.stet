@@ -18,8 +18,10 @@ pub type Table<Item: Key + Ordered + Copy + Owned> {
   internal readonly last: Tally<Item>,      // The rankings whose omitted items count as last.
   internal readonly unjudged: Tally<Item>,  // The rest.
 }
-  claim @last.weight + @unjudged.weight <= Int.max_value()
-  claim @last.is_consistent() and @unjudged.is_consistent()
+  // `merge` claims the same, if the other table is valid too.
+  claim every pub method except [merge] {
+    if (old self).is_valid() { @is_valid() }
+  }
 
 Table is Equal
 
@@ -42,7 +44,7 @@ pub NotInTable is Shown {
 }
 
 pub fn Table.new() -> Table<Item> {
-  claim result.weight() == 0
+  claim result.is_valid() and result.weight() == 0
   claim every item: Item {
     result.omitted_as_last(item) == 0 and every place: Size { result.put_in(item, place) == 0 }
   }
@@ -58,8 +60,9 @@ pub fn Table.new() -> Table<Item> {
 
 pub fn Table.add(edit self, ranking: Ranking<Item>) fails TooHeavy {
   claim fails == ((old self).weight() + ranking.weight > Int.max_value())
-  claim if fails { identical(self, old self) } else { @is_plus(old self, ranking, ranking.weight) }
-  claim if succeeds {
+  claim if fails { identical(self, old self) }
+  claim if succeeds and (old self).is_valid() { @is_plus(old self, ranking, ranking.weight) }
+  claim if succeeds and (old self).is_valid() {
     every item: Item {
       @has(item) == ((old self).has(item) or (ranking.places.has(item) and ranking.weight > 0))
     }
@@ -76,8 +79,9 @@ pub fn Table.add(edit self, ranking: Ranking<Item>) fails TooHeavy {
 //
 // The table has only counts, so a ranking that was never added is refused only if they rule it out.
 pub fn Table.withdraw(edit self, ranking: Ranking<Item>) fails NotInTable {
-  claim if fails { identical(self, old self) } else { @is_plus(old self, ranking, -ranking.weight) }
-  claim if succeeds {
+  claim if fails { identical(self, old self) }
+  claim if succeeds and (old self).is_valid() { @is_plus(old self, ranking, -ranking.weight) }
+  claim if succeeds and (old self).is_valid() {
     every item: Item {
       @has(item) == ((old self).naming(item) > share(ranking.places.has(item), ranking.weight))
     }
@@ -94,8 +98,12 @@ pub fn Table.withdraw(edit self, ranking: Ranking<Item>) fails NotInTable {
 // Adds all that another table has counted. The two needn't have the same items.
 pub fn Table.merge(edit self, other: Table<Item>) fails TooHeavy {
   claim fails == ((old self).weight() + other.weight() > Int.max_value())
-  claim if fails { identical(self, old self) } else { @is_sum(old self, other) }
-  claim if succeeds {
+  claim if fails { identical(self, old self) }
+  claim if succeeds and (old self).is_valid() and other.is_valid() {
+    @is_valid() and @is_sum(old self, other)
+  }
+
+  claim if succeeds and (old self).is_valid() and other.is_valid() {
     every item: Item { @has(item) == ((old self).has(item) or other.has(item)) }
   }
 
@@ -109,7 +117,7 @@ pub fn Table.weight(self) -> Int { @last.weight + @unjudged.weight }
 
 // Whether some ranking in the table names this item.
 pub fn Table.has(self, item: Item) -> Bool {
-  claim result == (@naming(item) > 0)
+  claim if @is_valid() { result == (@naming(item) > 0) }
 
   @last.named.nonzero.has(item) or @unjudged.named.nonzero.has(item)
 }
@@ -142,7 +150,7 @@ pub fn Table.items(self) -> List<Item> {
 
 // How often `a` beat `b`. An item that no ranking names has been omitted by all of them.
 pub fn Table.wins(self, a: Item, b: Item) -> Int {
-  claim 0 <= result <= @weight()
+  claim if @is_valid() { 0 <= result <= @weight() }
 
   if a == b { return 0 }
   @unjudged.above.get(a, b) + @last.above.get(a, b) + @last.named_without(a, b)
@@ -169,13 +177,13 @@ pub fn Table.places(self, item: Item) -> List<Int>? {
   }
 
   // No place is dropped: each ranking that names the item, or omits it as last, is counted once.
-  claim if result is some(counts) {
+  claim if @is_valid() and result is some(counts) {
     counts.sum() == @naming(item) + @omitted_as_last(item) and counts.all(times => times >= 0)
   }
 
   if not @has(item) { return none }
   count = @item_count()
-  proof places_add_up(self, item)
+  proof if @is_valid() { places_add_up(self, item) }
   List.filled_by(count, index => @times_placed(item, index + 1, last_place: count))
 }
 
@@ -204,6 +212,14 @@ fn numbered<Item: Key + Copy + Owned>(items: [Item]) -> Map<Item, Int> {
 
 // The rest is for the claims above, and is never compiled.
 
+// Every table is valid: it starts so, from `new` or from a file, and each method keeps it so.
+//
+// This isn't a claim on the type, and nothing that users call has a `proved require`, since a
+// user's release would have to prove those again for its own type of item.
+pub spec fn Table.is_valid(self) -> Bool {
+  @last.is_valid() and @unjudged.is_valid() and @last.weight + @unjudged.weight <= Int.max_value()
+}
+
 // The weight of the rankings that name an item.
 pub spec fn Table.naming(self, item: Item) -> Int {
   @last.named.get(item) + @unjudged.named.get(item)
@@ -215,7 +231,7 @@ pub spec fn Table.put_in(self, item: Item, place: Size) -> Int {
 }
 
 // The weight of the rankings that omit an item, and count it as last.
-pub spec fn Table.omitted_as_last(self, item: Item) -> Int { @last.omitting(item) }
+pub spec fn Table.omitted_as_last(self, item: Item) -> Int { @last.weight - @last.named.get(item) }
 
 // How often an item took a place, by being put there or by being omitted as last.
 pub spec fn Table.took(self, item: Item, place: Size, last_place: Size) -> Int {

@@ -5,7 +5,9 @@ part proofs/counts
 
 // A count for each key.
 pub type Counts<K: Key + Copy + Owned> { pub readonly nonzero: Map<K, Int> }
-  claim every _, count in @nonzero { count != 0 }
+  claim every pub method {
+    if (old self).is_sparse() { @is_sparse() }
+  }
 
 pub fn Counts.new() -> Counts<K> {
   claim result.nonzero.is_empty()
@@ -35,11 +37,17 @@ pub fn Counts.merge(edit self, other: Counts<K>) {
   for key, count in other.nonzero { @add(key, count) }
 }
 
+pub spec fn Counts.is_sparse(self) -> Bool {
+  every _, count in @nonzero { count != 0 }
+}
+
 pub spec fn Counts.total(self) -> Int { @nonzero.values().sum() }
 
 // A count for each pair of keys.
 pub type Grid<A: Key + Copy + Owned, B: Key + Copy + Owned> { pub readonly rows: Map<A, Counts<B>> }
-  claim every _, row in @rows { not row.nonzero.is_empty() }
+  claim every pub method {
+    if (old self).is_sparse() { @is_sparse() }
+  }
 
 pub fn Grid.new() -> Grid<A, B> { Grid { rows: Map() } }
 
@@ -98,6 +106,10 @@ pub fn Grid.cells(self) -> List<(A, B, Int)> {
   }
 
   cells
+}
+
+pub spec fn Grid.is_sparse(self) -> Bool {
+  every _, row in @rows { row.is_sparse() and not row.nonzero.is_empty() }
 }
 
 pub spec fn Grid.row_total(self, a: A) -> Int {

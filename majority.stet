@@ -25,7 +25,7 @@ pub data Standing<Item> { item: Item, best_place: Int, worst_place: Int }
 pub fn Table.order_by_majority(self) -> MajorityOrder<Item> {
   // An item that beats every other head to head comes first, alone.
   claim every winner: Item {
-    if @beats_all(winner) { result.tiers.size > 0 and result.tiers[0] == [winner] }
+    if @is_valid() and @beats_all(winner) { result.tiers.size > 0 and result.tiers[0] == [winner] }
   }
 
   // An item is only put in an earlier tier than another if the chains separate them.
@@ -75,7 +75,7 @@ pub fn Table.order_by_majority(self) -> MajorityOrder<Item> {
   tiers = chains.tiers(strengths)
 
   prove every winner in 0..items.size {
-    if @beats_all(items[winner]) { chains.leads_all(strengths, winner) }
+    if @is_valid() and @beats_all(items[winner]) { chains.leads_all(strengths, winner) }
   } by {
     prove every other in 0..items.size {
       other == winner or @wins(items[winner], items[other]) > @wins(items[other], items[winner])

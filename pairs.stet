@@ -11,8 +11,8 @@ pub fn Table.head_to_head(self, first: Item, second: Item) -> HeadToHead<Item> {
   claim result.wins == @wins(first, second) and result.losses == @wins(second, first)
 
   // No list counts more than once for a pair, whatever was withdrawn or read from a file.
-  claim result.wins >= 0 and result.losses >= 0 and result.ties >= 0
-  claim result.wins + result.losses + result.ties <= @weight()
+  claim if @is_valid() { result.wins >= 0 and result.losses >= 0 and result.ties >= 0 }
+  claim if @is_valid() { result.wins + result.losses + result.ties <= @weight() }
 
   HeadToHead {
     first,

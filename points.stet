@@ -12,7 +12,7 @@ pub data PointsOrder<Item: Key> {
 pub fn Table.order_by_points(self) -> PointsOrder<Item> {
   claim result.is_by_points() and every item: Item { result.points.has(item) == @has(item) }
   claim every item, points in result.points {
-    points == @items().sum(other => @wins(item, other) - @wins(other, item))
+    if @is_valid() { points == @items().sum(other => @net_wins(item, other)) }
   }
 
   items = @items()
@@ -34,7 +34,7 @@ pub fn Table.order_by_points(self) -> PointsOrder<Item> {
   }
 
   prove every item in items {
-    points[item] == items.sum(other => @wins(item, other) - @wins(other, item))
+    if @is_valid() { points[item] == items.sum(other => @net_wins(item, other)) }
   } by {
     margins_add_up(self, item)
   }
@@ -114,6 +114,11 @@ fn PointsOrder.of<Item: Key + Copy + Owned>(take points: Map<Item, i128>) -> Poi
 }
 
 // The rest is for the claims above, and is never compiled.
+
+// Only a valid table's wins are known to fit in an Int.
+pub spec fn Table.net_wins(self, a: Item, b: Item) -> Int {
+  if @is_valid() { @wins(a, b) - @wins(b, a) } else { 0 }
+}
 
 pub spec fn Table.pay(self, item: Item, scale: [Int], last_place: Size) -> Int {
   range_list(0, min(scale.size, last_place)).sum(at => scale[at] * @took(item, at + 1, last_place))

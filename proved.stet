@@ -1,11 +1,11 @@
 // Laws about several calls. This file is only here for its proofs, and users can't import it.
-import json
-import ./consensus { HeadToHead, MajorityOrder, Omitted, PointsOrder, Ranking, Table }
-import ./ranking { flattened, has_no_repeat }
+import ./consensus { HeadToHead, MajorityOrder, Omitted, PointsOrder, Ranking, SavedTable, Table }
+import ./ranking { flattened, has_no_repeat, is_level }
 import ./tally { Tally, same_tallies, share }
 
 // From a list as the user wrote it to the table's answers, with no Ranking in between.
 pub fn add_list(edit table: Table<Text>, items: [Text], omitted: Omitted, weight: Int) {
+  proved require table.is_valid()
   spec before = old table
   claim succeeds == (has_no_repeat(items) and 0 <= weight <= Int.max_value() - before.weight())
   claim if succeeds {
@@ -23,6 +23,7 @@ pub fn add_list(edit table: Table<Text>, items: [Text], omitted: Omitted, weight
 }
 
 pub fn add_tiers(edit table: Table<Text>, tiers: [List<Text>], omitted: Omitted, weight: Int) {
+  proved require table.is_valid()
   spec before = old table
   claim succeeds
     == (has_no_repeat(flattened(tiers)) and 0 <= weight <= Int.max_value() - before.weight())
@@ -43,7 +44,18 @@ pub fn add_tiers(edit table: Table<Text>, tiers: [List<Text>], omitted: Omitted,
     counts_omitted(table, before, flattened(tiers), omitted, weight)
   }
 
-  table.add(Ranking.with_ties(tiers, omitted, weight))
+  ranking = Ranking<Text>.with_ties(tiers, omitted, weight)
+  prove every i in 0..tiers.size {
+    every j in 0..tiers.size {
+      every a in tiers[i] {
+        every b in tiers[j] {
+          ranking.prefers(a, b) == (i < j) and is_level(ranking.places, a, b) == (i == j and a != b)
+        }
+      }
+    }
+  }
+
+  table.add(ranking)
 }
 
 // An item that a list omits gains no win or tie. If it counts as last, it loses to those named.
@@ -66,6 +78,7 @@ pub spec fn counts_omitted(
 }
 
 pub fn merges_commute(a: Table<Text>, b: Table<Text>) -> Bool {
+  proved require a.is_valid() and b.is_valid()
   claim if a.weight() + b.weight() <= Int.max_value() { succeeds and result }
 
   var left = copy a, right = copy b
@@ -76,6 +89,7 @@ pub fn merges_commute(a: Table<Text>, b: Table<Text>) -> Bool {
 }
 
 pub fn merges_associate(a: Table<Text>, b: Table<Text>, c: Table<Text>) -> Bool {
+  proved require a.is_valid() and b.is_valid() and c.is_valid()
   claim if a.weight() + b.weight() + c.weight() <= Int.max_value() { succeeds and result }
 
   var left = copy a, right = copy a, rest = copy b
@@ -93,6 +107,7 @@ pub fn merges_associate(a: Table<Text>, b: Table<Text>, c: Table<Text>) -> Bool 
 
 // With the two above, this means that it doesn't matter how rankings are ordered or split up.
 pub fn adding_is_merging(table: Table<Text>, ranking: Ranking<Text>) -> Bool {
+  proved require table.is_valid()
   claim if table.weight() + ranking.weight <= Int.max_value() { succeeds and result }
 
   var added = copy table, merged = copy table, single = Table<Text>.new()
@@ -110,6 +125,7 @@ pub fn adding_is_merging(table: Table<Text>, ranking: Ranking<Text>) -> Bool {
 // Equal tables may keep their counts in different orders. This shows that it makes no difference,
 // so the laws here can be applied one after another.
 pub fn equal_tables_merge_alike(a: Table<Text>, b: Table<Text>, other: Table<Text>) -> Bool {
+  proved require a.is_valid() and b.is_valid() and other.is_valid()
   claim if a == b and a.weight() + other.weight() <= Int.max_value() { succeeds and result }
 
   if a != b { return false }
@@ -128,6 +144,7 @@ pub fn withdrawing_later_undoes_adding(
   ranking: Ranking<Text>,
   later: Table<Text>,
 ) -> Bool {
+  proved require table.is_valid() and later.is_valid()
   claim if table.weight() + ranking.weight <= Int.max_value() { succeeds and result }
 
   var added = copy table, changed = copy later
@@ -144,6 +161,7 @@ pub fn withdrawing_later_undoes_adding(
 }
 
 pub fn withdrawing_undoes_adding(table: Table<Text>, ranking: Ranking<Text>) -> Bool {
+  proved require table.is_valid()
   claim if table.weight() + ranking.weight <= Int.max_value() { succeeds and result }
 
   var changed = copy table
@@ -153,6 +171,14 @@ pub fn withdrawing_undoes_adding(table: Table<Text>, ranking: Ranking<Text>) -> 
   changed.withdraw(ranking)
   proof same_tables(changed, table)
   changed == table
+}
+
+// Many claims are about these calls, and would say nothing if one of them overflowed.
+pub fn counts_fit(table: Table<Text>, a: Text, b: Text) -> [Int; 4] {
+  proved require table.is_valid()
+  claim never panics
+
+  [table.weight(), table.wins(a, b), table.ties(a, b), table.margin(a, b)]
 }
 
 // Generic code is proved for the types that it's used with, so these use it with Text.
@@ -170,9 +196,15 @@ pub fn head_to_head(table: Table<Text>, a: Text, b: Text) -> HeadToHead<Text> {
 
 pub fn places(table: Table<Text>, item: Text) -> List<Int>? { table.places(item) }
 
-pub fn read_table(text: Str) -> Table<Text>? { json.try_decode<Table<Text>>(text) }
+// `json` and `bytes` both read a table by this call.
+pub fn read_table(take saved: SavedTable<Text>) -> Table<Text>? {
+  claim if result is some(table) { table.is_valid() }
+
+  Table<Text>.from_stand_in(saved)
+}
 
 proof fn same_tables(a: Table<Text>, b: Table<Text>) {
+  require a.is_valid(), b.is_valid()
   require a.last.has_same_counts(b.last), a.unjudged.has_same_counts(b.unjudged)
   claim a == b
 
@@ -189,6 +221,7 @@ proof fn equal_tallies(a: Counted, b: Counted) {
 }
 
 proof fn equal_sums(a: Counted, b: Counted, other: Counted, left: Counted, right: Counted) {
+  require left.is_valid(), right.is_valid()
   require a == b, left.is_sum(a, other), right.is_sum(b, other)
   claim left == right
 
@@ -205,6 +238,7 @@ proof fn sums_associate(
   left: Counted,
   right: Counted,
 ) {
+  require left.is_valid(), right.is_valid()
   require ab.is_sum(a, b), bc.is_sum(b, c), left.is_sum(ab, c), right.is_sum(a, bc)
   claim left == right
 
@@ -219,6 +253,7 @@ proof fn plus_is_sum(
   merged: Counted,
   ranking: Ranking<Text>,
 ) {
+  require empty.is_valid(), added.is_valid(), merged.is_valid()
   require empty.weight == 0, merged.is_sum(before, single)
   require every a: Text {
     every place: Size { empty.placed.get(a, place) == 0 }
@@ -244,7 +279,7 @@ proof fn minus_undoes_plus(
   after: Counted,
   ranking: Ranking<Text>,
 ) {
-  require later == added
+  require before.is_valid(), after.is_valid(), later == added
   require (identical(added, before) and identical(after, later))
     or (added.is_plus(before, ranking.places, ranking.weight)
       and after.is_plus(later, ranking.places, -ranking.weight))
@@ -255,12 +290,13 @@ proof fn minus_undoes_plus(
 }
 
 proof fn added_is_held(after: Counted, before: Counted, ranking: Ranking<Text>) {
-  require before.is_consistent()
+  require before.is_valid(), after.is_valid()
   claim if after.is_plus(before, ranking.places, ranking.weight) {
     after.could_hold(ranking.places, ranking.weight)
   }
 
   if after.is_plus(before, ranking.places, ranking.weight) {
     tally.counts_items_left(after, before, ranking.places, ranking.weight)
+    tally.omitted_pairs_are_kept(after, before, ranking.places, ranking.weight)
   }
 }

@@ -25,8 +25,7 @@ pub type Ranking<Item: Key + Copy + Owned> {
   pub readonly places: Map<Item, Size>,
   pub readonly omitted: Omitted,
   pub readonly weight: Int,
-} where weight >= 0
-  claim every _, place in @places { 1 <= place <= @places.size }
+} where weight >= 0 and places.all((_, place) => 1 <= place <= places.size)
 
 // Makes a ranking that has no ties, from its items, best first.
 pub fn Ranking.of(items: [Item], omitted: Omitted, weight: Int = 1) -> Ranking<Item>

@@ -21,6 +21,8 @@ pub Table<Item> is StandIn {
   rejection = "must have counts that agree with each other"
 
   fn from_stand_in(take saved: SavedTable<Item>) -> Table<Item>? {
+    claim if result is some(table) { table.is_valid() }
+
     last = try Tally.load(saved.last, saved.items)
     unjudged = try Tally.load(saved.unjudged, saved.items)
     if last.weight > Int.max_value() - unjudged.weight { return none }

@@ -14,30 +14,11 @@ pub type Tally<Item: Key + Ordered + Copy + Owned> {
   pub readonly above: Grid<Item, Item>,
   pub readonly level: Grid<Item, Item>,  // Each pair is stored once, with its lesser item first.
 }
-  // No count is negative. `is_consistent` has the rules that only hold once all the counts are in.
-  claim @weight >= 0
-  claim every a: Item {
-    0 <= @named.get(a) <= @weight and @above.get(a, a) == 0 and @level.get(a, a) == 0
-  }
-  claim every a: Item {
-    @placed.get(a, 0) == 0 and every place: Size { @placed.get(a, place) >= 0 }
-  }
-  claim every a: Item {
-    every b: Item {
-      @above.get(a, b) >= 0
-        and @level.get(a, b) >= 0
-        and (a < b or @level.get(a, b) == 0)
-        and @above.get(a, b) + @above.get(b, a) + @level.get(a, b) + @level.get(b, a)
-          <= @named.get(a)
-    }
-  }
-  // A ranking that names an item gives it one place.
-  claim every a: Item { @placed.row_total(a) == @named.get(a) }
 
 Tally is Equal
 
 pub fn Tally.new() -> Tally<Item> {
-  claim result.weight == 0 and result.is_consistent()
+  claim result.weight == 0 and result.is_valid()
 
   Tally { weight: 0, named: Counts.new(), placed: Grid.new(), above: Grid.new(), level: Grid.new() }
 }
@@ -63,7 +44,7 @@ pub fn Tally.omitting(self, item: Item) -> Int { @weight - @named.get(item) }
 
 pub fn Tally.add(edit self, ranking: Ranking<Item>) {
   claim @is_plus(old self, ranking.places, ranking.weight)
-  claim if (old self).is_consistent() { @is_consistent() }
+  claim if (old self).is_valid() { @is_valid() }
 
   @count(ranking.places, ranking.weight)
 
@@ -74,26 +55,33 @@ pub fn Tally.add(edit self, ranking: Ranking<Item>) {
 
 // Returns false, and changes nothing, if the counts show that the ranking isn't among them.
 pub fn Tally.withdraw(edit self, ranking: Ranking<Item>) -> Bool {
-  proved require @is_consistent()
-  claim result == (old self).could_hold(ranking.places, ranking.weight)
+  claim if (old self).is_valid() {
+    result == (old self).could_hold(ranking.places, ranking.weight)
+  }
+
   claim if result {
     @is_plus(old self, ranking.places, -ranking.weight)
   } else {
     identical(self, old self)
   }
 
-  claim @is_consistent()
+  claim if (old self).is_valid() { @is_valid() }
 
   if not @covers(ranking.places, ranking.weight) { return false }
   @count(ranking.places, -ranking.weight)
-  proof counts_items_left(old self, self, ranking.places, ranking.weight)
+  proof if (old self).is_valid() {
+    counts_items_left(old self, self, ranking.places, ranking.weight)
+  }
+
   true
 }
 
 fn Tally.count(edit self, places: Map<Item, Size>, amount: Int) {
-  proved require every _, place in places { place >= 1 }
-  proved require amount >= 0 or @could_hold(places, -amount)
   claim @is_plus(old self, places, amount)
+  claim if (old self).is_sparse() { @is_sparse() }
+  claim every x: Item {
+    @placed.row_total(x) == (old @placed).row_total(x) + share(places.has(x), amount)
+  }
 
   @weight += amount
   for a, place in places {
@@ -101,7 +89,11 @@ fn Tally.count(edit self, places: Map<Item, Size>, amount: Int) {
       @named.get(x) == (old @named).get(x) + share(places.has(x) and not _rest.has(x), amount)
     }
 
-    invariant every x: Item { @placed.row_total(x) == @named.get(x) }
+    invariant every x: Item {
+      @placed.row_total(x)
+        == (old @placed).row_total(x) + share(places.has(x) and not _rest.has(x), amount)
+    }
+
     invariant every x: Item {
       every p: Size {
         @placed.get(x, p)
@@ -154,8 +146,7 @@ fn Tally.count(edit self, places: Map<Item, Size>, amount: Int) {
 // Whether withdrawing a ranking would leave no count negative, and no place beyond the last.
 fn Tally.covers(self, places: Map<Item, Size>, weight: Int) -> Bool {
   require weight >= 0
-  proved require @is_consistent()
-  claim result == @could_hold(places, weight)
+  claim if @is_valid() { result == @could_hold(places, weight) }
 
   if not @covers_items(places, weight) { return false }
 
@@ -168,10 +159,12 @@ fn Tally.covers(self, places: Map<Item, Size>, weight: Int) -> Bool {
 // Whether each count that a ranking adds to is at least its weight. That includes the counts for
 // each item that it omits, which aren't stored, but mustn't go negative either.
 fn Tally.covers_items(self, places: Map<Item, Size>, weight: Int) -> Bool {
-  claim result == @could_hold_items(places, weight)
+  claim if @is_in_range() { result == @could_hold_items(places, weight) }
 
   if @weight < weight { return false }
   for a, place in places {
+    invariant every x, p in places { _rest.has(x) or @could_hold_item(places, weight, x, p) }
+
     if @named.get(a) < weight or @placed.get(a, place) < weight { return false }
     for b, other_place in places {
       if place < other_place and @above.get(a, b) < weight { return false }
@@ -180,6 +173,10 @@ fn Tally.covers_items(self, places: Map<Item, Size>, weight: Int) -> Bool {
   }
 
   for omitted, omitted_named in @named.nonzero {
+    invariant every b, _ in @named.nonzero {
+      not @is_in_range() or _rest.has(b) or places.has(b) or @could_omit(places, weight, b)
+    }
+
     if places.has(omitted) { continue }
     if @omitting(omitted) < weight { return false }
     for a, _ in places {
@@ -200,7 +197,7 @@ fn Tally.items_left(self, places: Map<Item, Size>, weight: Int) -> Int {
 // Whether no item would have a place beyond the last, if a ranking were withdrawn.
 fn Tally.has_places_within(self, last_place: Int, places: Map<Item, Size>, weight: Int) -> Bool {
   require weight >= 0
-  claim result == @could_end_at(last_place, places, weight)
+  claim if @is_sparse() and @is_in_range() { result == @could_end_at(last_place, places, weight) }
 
   for item, row in @placed.rows {
     for place, times in row.nonzero {
@@ -217,13 +214,14 @@ fn Tally.has_places_within(self, last_place: Int, places: Map<Item, Size>, weigh
 // often in all than the weight that would be left, and then one is named by over half of that.
 fn Tally.covers_omitted_pairs(self, places: Map<Item, Size>, weight: Int) -> Bool {
   require 0 <= weight <= @weight
-  claim result == @could_omit_pairs(places, weight)
+  claim if @is_in_range() { result == @could_omit_pairs(places, weight) }
 
   left = @weight - weight
   for a, often in @named.nonzero {
     invariant every x, _ in @named.nonzero {
       every y, _ in @named.nonzero {
-        _rest.has(x)
+        not @is_in_range()
+          or _rest.has(x)
           or @named.get(y) > @named.get(x)
           or (@named.get(y) == @named.get(x) and x < y)
           or @could_omit_pair(places, weight, x, y)
@@ -243,7 +241,7 @@ fn Tally.covers_omitted_pairs(self, places: Map<Item, Size>, weight: Int) -> Boo
 
 pub fn Tally.merge(edit self, other: Tally<Item>) {
   claim @is_sum(old self, other)
-  claim if (old self).is_consistent() and other.is_consistent() { @is_consistent() }
+  claim if (old self).is_valid() and other.is_valid() { @is_valid() }
 
   @weight += other.weight
   @named.merge(other.named)
@@ -278,12 +276,14 @@ pub fn Tally.save(self, indexes: Map<Item, Int>) -> SavedTally {
 
 // Returns none if any count, stored or implied, would be negative, or a place is beyond the last.
 pub fn Tally.load(saved: SavedTally, items: [Item]) -> Tally<Item>? {
-  claim if result is some(tally) { tally.is_consistent() }
+  claim if result is some(tally) { tally.is_valid() }
 
   if saved.weight < 0 { return none }
   var tally = Tally<Item> { ..Tally<Item>.new(), weight: saved.weight }
 
   for (index, place, count) in saved.placed {
+    invariant tally.is_sparse() and tally.is_in_range()
+
     item = try items.get(index)
     if place < 1 or count < 0 or count > tally.omitting(item) { return none }
     tally.placed.add(item, try Size.of(place), count)
@@ -291,6 +291,8 @@ pub fn Tally.load(saved: SavedTally, items: [Item]) -> Tally<Item>? {
   }
 
   for (first, second, count) in saved.above {
+    invariant tally.is_sparse() and tally.is_in_range()
+
     a = try items.get(first)
     b = try items.get(second)
     if a == b or not tally.has_room_for_pair(a, b, count) { return none }
@@ -298,6 +300,8 @@ pub fn Tally.load(saved: SavedTally, items: [Item]) -> Tally<Item>? {
   }
 
   for (first, second, count) in saved.level {
+    invariant tally.is_sparse() and tally.is_in_range()
+
     a = try items.get(first)
     b = try items.get(second)
     if not (a < b) or not tally.has_room_for_pair(a, b, count) { return none }
@@ -327,7 +331,42 @@ pub spec fn Tally.net_lead(self, item: Item) -> Int {
 }
 
 // The weight that omits both of two different items.
-spec fn Tally.omitting_both(self, a: Item, b: Item) -> Int { @omitting(b) - @named_without(a, b) }
+spec fn Tally.omitting_both(self, a: Item, b: Item) -> Int {
+  @weight - @named.get(b) - @naming_only(a, b)
+}
+
+// This is `named_without`, for any counts at all, where that might overflow.
+spec fn Tally.naming_only(self, a: Item, b: Item) -> Int {
+  @named.get(a) - (@above.get(a, b) + @above.get(b, a) + @tied(a, b))
+}
+
+// What holds of every tally that `new`, `load` and the pub methods can make.
+pub spec fn Tally.is_valid(self) -> Bool { @is_sparse() and @is_in_range() and @is_consistent() }
+
+spec fn Tally.is_sparse(self) -> Bool {
+  @named.is_sparse() and @placed.is_sparse() and @above.is_sparse() and @level.is_sparse()
+}
+
+// No count is negative, and a ranking that names an item gives it one place.
+spec fn Tally.is_in_range(self) -> Bool {
+  @weight >= 0
+    and (every a: Item {
+      0 <= @named.get(a) <= @weight and @above.get(a, a) == 0 and @level.get(a, a) == 0
+    })
+    and (every a: Item {
+      @placed.get(a, 0) == 0 and every place: Size { @placed.get(a, place) >= 0 }
+    })
+    and (every a: Item {
+      every b: Item {
+        @above.get(a, b) >= 0
+          and @level.get(a, b) >= 0
+          and (a < b or @level.get(a, b) == 0)
+          and @above.get(a, b) + @above.get(b, a) + @level.get(a, b) + @level.get(b, a)
+            <= @named.get(a)
+      }
+    })
+    and every a: Item { @placed.row_total(a) == @named.get(a) }
+}
 
 // No two items are named, apart or together, by more than the whole weight, and there are no more
 // places than items.
@@ -387,18 +426,25 @@ pub spec fn Tally.could_hold(self, places: Map<Item, Size>, weight: Int) -> Bool
 
 spec fn Tally.could_hold_items(self, places: Map<Item, Size>, weight: Int) -> Bool {
   @weight >= weight
-    and (every a, place in places {
-      @named.get(a) >= weight
-        and @placed.get(a, place) >= weight
-        and every b, other_place in places {
-          (place >= other_place or @above.get(a, b) >= weight)
-            and (place != other_place or not (a < b) or @level.get(a, b) >= weight)
-        }
-    })
-    and every b, _ in @named.nonzero {
-      places.has(b)
-        or (@omitting(b) >= weight and every a, _ in places { @named_without(a, b) >= weight })
-    }
+    and (every a, place in places { @could_hold_item(places, weight, a, place) })
+    and every b, _ in @named.nonzero { places.has(b) or @could_omit(places, weight, b) }
+}
+
+spec fn Tally.could_hold_item(
+  self,
+  places: Map<Item, Size>,
+  weight: Int,
+  a: Item,
+  place: Size,
+) -> Bool {
+  @named.get(a) >= weight and @placed.get(a, place) >= weight and every b, other_place in places {
+    (place >= other_place or @above.get(a, b) >= weight)
+      and (place != other_place or not (a < b) or @level.get(a, b) >= weight)
+  }
+}
+
+spec fn Tally.could_omit(self, places: Map<Item, Size>, weight: Int, b: Item) -> Bool {
+  @weight - @named.get(b) >= weight and every a, _ in places { @naming_only(a, b) >= weight }
 }
 
 spec fn Tally.could_end_at(self, last_place: Int, places: Map<Item, Size>, weight: Int) -> Bool {

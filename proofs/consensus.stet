@@ -2,7 +2,7 @@
 part of consensus
 
 proof fn places_add_up<Item: Key + Ordered + Copy + Owned>(table: Table<Item>, item: Item) {
-  require table.has(item)
+  require table.is_valid(), table.has(item)
 
   spec count = table.items().size
   claim range_list(0, count).sum(index => table.took(item, index + 1, count))
@@ -103,8 +103,10 @@ proof fn runs_descend<Item: Key + Copy + Owned>(items: [Item], points: Map<Item,
 }
 
 proof fn margins_add_up<Item: Key + Ordered + Copy + Owned>(table: Table<Item>, item: Item) {
+  require table.is_valid()
+
   spec items = table.items()
-  claim items.sum(other => table.wins(item, other) - table.wins(other, item))
+  claim items.sum(other => table.net_wins(item, other))
     == items.size * table.last.named.get(item)
       - items.sum(other => table.last.named.get(other))
       + table.last.net_lead(item)
@@ -114,7 +116,7 @@ proof fn margins_add_up<Item: Key + Ordered + Copy + Owned>(table: Table<Item>, 
   table.unjudged.leads_add_up(item, items)
   sum_same(
     items,
-    other => table.wins(item, other) - table.wins(other, item),
+    other => table.net_wins(item, other),
     other => table.last.named.get(item)
       - table.last.named.get(other)
       + table.last.lead(item, other)

@@ -2,7 +2,7 @@
 part of counts
 
 pub proof fn same_counts<K: Key + Copy + Owned>(a: Counts<K>, b: Counts<K>) {
-  require every k: K { a.get(k) == b.get(k) }
+  require a.is_sparse(), b.is_sparse(), every k: K { a.get(k) == b.get(k) }
   claim a == b
 }
 
@@ -10,6 +10,7 @@ pub proof fn same_grids<A: Key + Copy + Owned, B: Key + Copy + Owned>(
   a: Grid<A, B>,
   b: Grid<A, B>,
 ) {
+  require a.is_sparse(), b.is_sparse()
   require every x: A {
     every y: B { a.get(x, y) == b.get(x, y) }
   }

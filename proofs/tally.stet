@@ -2,7 +2,7 @@
 part of tally
 
 pub proof fn same_tallies<Item: Key + Ordered + Copy + Owned>(a: Tally<Item>, b: Tally<Item>) {
-  require a.has_same_counts(b)
+  require a.is_valid(), b.is_valid(), a.has_same_counts(b)
   claim a == b
 
   // No field stores a zero, so each is decided by its counts.
@@ -18,7 +18,8 @@ pub proof fn counts_items_left<Item: Key + Ordered + Copy + Owned>(
   places: Map<Item, Size>,
   weight: Int,
 ) {
-  require weight >= 0
+  require weight >= 0, before.named.is_sparse(), after.named.is_sparse()
+  require every a: Item { before.named.get(a) >= 0 and after.named.get(a) >= 0 }
   require every a: Item {
     after.named.get(a) == before.named.get(a) - share(places.has(a), weight)
   }
@@ -32,8 +33,23 @@ pub proof fn counts_items_left<Item: Key + Ordered + Copy + Owned>(
   counts.counts_kept_keys(after.named.nonzero, before.named.nonzero)
 }
 
+// A ranking that was added is among those that omit each pair that it omits.
+pub proof fn omitted_pairs_are_kept<Item: Key + Ordered + Copy + Owned>(
+  after: Tally<Item>,
+  before: Tally<Item>,
+  places: Map<Item, Size>,
+  weight: Int,
+) {
+  require before.is_valid(), after.is_valid(), after.is_plus(before, places, weight)
+  claim after.could_omit_pairs(places, weight)
+
+  prove every a: Item {
+    every b: Item { a == b or before.omitting_both(a, b) >= 0 }
+  }
+}
+
 pub proof fn Tally.places_add_up(self, item: Item, last_place: Size) {
-  require @is_consistent(), last_place >= @named.nonzero.size
+  require @is_valid(), last_place >= @named.nonzero.size
   claim range_list(0, last_place).sum(index => @placed.get(item, index + 1)) == @named.get(item)
 
   if @placed.rows.get(item) is some(row) {
@@ -46,6 +62,7 @@ pub proof fn Tally.places_add_up(self, item: Item, last_place: Size) {
 }
 
 pub proof fn Tally.leads_add_up(self, item: Item, items: [Item]) {
+  require @is_valid()
   require items.all_distinct(each => each), every each, _ in @named.nonzero { items.has(each) }
   claim items.sum(other => @lead(item, other)) == @net_lead(item)
 
