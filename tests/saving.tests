@@ -93,3 +93,10 @@ test "with a digit changed, a table is refused, or else it adds up and gives eve
     expect json.decode<Table<Int>>(json.encode(table)) == table
   }
 }
+
+test "a saved table is refused if an item always came first and always lost" {
+  var table = Table<Text>.new()
+  table.add(Ranking.of(["a", "b"], each(:last, :unjudged), 9))
+  damaged = json.encode(table).replace(`"above":[[0,1,9]]`, `"above":[[1,0,9]]`)
+  expect json.try_decode<Table<Text>>(damaged) is none
+}
