@@ -1,5 +1,5 @@
 import bytes
-import consensus { Ranking, Table }
+import consensus { Ranking, SavedTable, SavedTally, Table }
 import json
 import random
 import ./model { Ballot, table_of }
@@ -99,4 +99,35 @@ test "a saved table is refused if an item always came first and always lost" {
   table.add(Ranking.of(["a", "b"], each(:last, :unjudged), 9))
   damaged = json.encode(table).replace(`"above":[[0,1,9]]`, `"above":[[1,0,9]]`)
   expect json.try_decode<Table<Text>>(damaged) is none
+}
+
+// Each way to get one place or one defeat wrong, or to lose a defeat.
+fn misprints(saved: SavedTally) -> List<SavedTally> {
+  var wrong = List<SavedTally>()
+  for number in 0..=6 {
+    for at, (item, place, count) in saved.placed {
+      var changed = copy saved
+      changed.placed[at] = (item, number, count)
+      if number != place { wrong.push(changed) }
+    }
+
+    for at, (winner, loser, count) in saved.above {
+      for entry in [(winner, number, count), (winner, loser, number)] {
+        var changed = copy saved
+        changed.above[at] = entry
+        if entry != saved.above[at] { wrong.push(changed) }
+      }
+    }
+  }
+
+  wrong
+}
+
+test "a saved table is refused if any one place or defeat is wrong" (ballots: List<Ballot>) {
+  saved = json.decode<SavedTable<Int>>(json.encode(table_of(ballots.first_items(4))))
+  damaged = misprints(saved.last).map(last => SavedTable { ..saved, last })
+    + misprints(saved.unjudged).map(unjudged => SavedTable { ..saved, unjudged })
+  for table in damaged {
+    expect json.try_decode<Table<Int>>(json.encode(table)) is none
+  }
 }
