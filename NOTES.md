@@ -45,3 +45,5 @@
 - A withdrawal or a saved table is refused if any count, stored or implied, would be negative, or if
   an item would have a place beyond the number of items that lists of that kind (`:last` or
   `:unjudged`) name.
+- A saved table is also refused if an item's places don't match its defeats: a list puts an item one
+  place lower for each item that it names above it.

@@ -41,7 +41,9 @@ A list is given best first. Its items can be any values that have `==` and `<` a
 
 Tables can be compared with `==`, and written and read by `json` and `bytes`, so one can be kept, or merged on another machine.
 
-**Withdraw only what you added.** The table doesn't keep the lists, so it can't always tell. A list that fits the counts is subtracted, and adding it again repairs that. A saved table is checked in the same way as it's read, so damage that leaves its counts possible isn't noticed.
+**Withdraw only what you added.** The table doesn't keep the lists, so it can't always tell. A list that fits the counts is subtracted, and adding it again repairs that.
+
+**A saved table has no checksum.** As it's read, its counts are checked against each other, which catches any one wrong place or count of defeats. Other damage may go unnoticed, such as a changed name, weight or count of ties.
 
 **A tier can be wide.** Two items that the chains can't separate always share a tier, and so does all that's between them. An item that was never compared therefore ties the whole order. `standings` then gives each item's best and worst possible place, and `rarely_compared` shows what to ask about next.
 
@@ -81,7 +83,7 @@ The proofs don't say that a table's counts could have come from real lists, if i
 
 ## What's only tested
 - Circles, disagreements, rarely compared pairs, and the order of the items within a tier. These are compared with a plain model that keeps every list, on six items. Circles and the majority order are also tested on up to 90.
-- That a saved table is accepted and reads back the same, and that equal tables are saved alike.
+- That a saved table is accepted and reads back the same, that equal tables are saved alike, and that one with a wrong place or count of defeats is refused.
 - That a program which imports the package can be released, with seven types of item.
 - Just which lists that were never added `withdraw` refuses, and the index that `Repeated` reports.
 

@@ -274,7 +274,8 @@ pub fn Tally.save(self, indexes: Map<Item, Int>) -> SavedTally {
   }
 }
 
-// Returns none if any count, stored or implied, would be negative, or a place is beyond the last.
+// Returns none if any count, stored or implied, would be negative, a place is beyond the last, or
+// an item's places don't match its defeats.
 pub fn Tally.load(saved: SavedTally, items: [Item]) -> Tally<Item>? {
   claim if result is some(tally) { tally.is_valid() }
 
@@ -308,10 +309,27 @@ pub fn Tally.load(saved: SavedTally, items: [Item]) -> Tally<Item>? {
     tally.level.add(a, b, count)
   }
 
+  if not tally.places_match_defeats() { return none }
+
   // With no ranking to withdraw, these test the counts as they stand.
   if not tally.has_places_within(tally.named.nonzero.size, Map(), 0) { return none }
   if not tally.covers_omitted_pairs(Map(), 0) { return none }
   tally
+}
+
+// A ranking puts an item one place lower for each item above it, so the two add up alike. No add,
+// merge or withdrawal can change that.
+fn Tally.places_match_defeats(self) -> Bool {
+  var unmatched = Map<Item, i128>()
+  for item, row in @placed.rows {
+    for place, times in row.nonzero { unmatched.get_or_insert(item, 0) += i128(place - 1) * times }
+  }
+
+  for _, row in @above.rows {
+    for loser, times in row.nonzero { unmatched.get_or_insert(loser, 0) -= times }
+  }
+
+  unmatched.all((_, count) => count == 0)
 }
 
 // Two items can't be named together more often than either is named.

@@ -10,6 +10,12 @@ test "a table reads back as it was written" (ballots: List<Ballot>) {
   expect bytes.try_decode<Table<Int>>(bytes.encode(table)) == table
 }
 
+test "a table reads back at the largest weight" {
+  var table = Table<Int>.new()
+  table.add(Ranking.with_ties([[1], [2, 3], [4]], each(:last, :unjudged), Int.max_value()))
+  expect json.decode<Table<Int>>(json.encode(table)) == table
+}
+
 test "equal tables are written alike" (ballots: List<Ballot>) {
   expect json.encode(table_of(ballots)) == json.encode(table_of(ballots.reversed()))
 }
