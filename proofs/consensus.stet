@@ -13,7 +13,15 @@ proof fn places_add_up<Item: Key + Ordered + Copy + Owned>(table: Table<Item>, i
   table.last.places_add_up(item, count)
   table.unjudged.places_add_up(item, count)
   prove count > 0
-  prove range_list(0, count).sum(index => table.put_in(item, index + 1)) == table.naming(item)
+  prove range_list(0, count).sum(index => table.put_in(item, index + 1)) == table.naming(item) by {
+    // This takes the sum one kind of ranking at a time.
+    sum_same(
+      range_list(0, count),
+      index => table.put_in(item, index + 1),
+      index => table.last.placed.get(item, index + 1) + table.unjudged.placed.get(item, index + 1),
+    )
+  }
+
   sum_differs_at(
     range_list(0, count),
     count - 1,
