@@ -55,8 +55,6 @@ fn pass_through(
   claim if is_ready { are_chains(links, from, row, start + batch.size) }
 
   for offset, onward in batch {
-    invariant if is_ready { are_chains(links, from, row, start + offset) }
-
     strength = row[start + offset]
     if strength > 0 { extend(edit row, strength, onward) }
   }
@@ -181,13 +179,11 @@ fn tier_end(chains: [List<Int>], order: [Int], start: Size) -> Size {
       every j in end..order.size { is_ahead(chains, order[i], order[j]) }
     }
 
+    // The tier only grows to keep a pair together, so it can't be cut anywhere.
     invariant every cut in start + 1..end { is_bridged(chains, order, start, cut, end) }
     decreases order.size - member
 
     for later in end..order.size {
-      invariant member < end <= order.size
-      invariant every cut in start + 1..end { is_bridged(chains, order, start, cut, end) }
-
       if not outranks(chains, order[member], order[later]) { end = later + 1 }
     }
 

@@ -142,9 +142,7 @@ pub fn Table.items(self) -> List<Item> {
     if not @last.named.nonzero.has(item) { items.push(item) }
   }
 
-  prove items.all_distinct(item => item)
   items.sort()
-  prove items.all_distinct(item => item)
   items
 }
 

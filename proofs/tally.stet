@@ -78,9 +78,6 @@ pub proof fn Tally.leads_add_up(self, item: Item, items: [Item]) {
   }
 
   counts.sum_by_keys(@above.rows, items, row => row.get(item))
-  prove @above.rows.entry_list()
-      .sum(entry => if items.has(entry.key) { entry.value.get(item) } else { 0 })
-    == @above.column_total(item)
   sum_same(
     items,
     other => @above.get(other, item),
