@@ -5,13 +5,21 @@
   of B, and yet separate neither from C. No list of tiers can say all of that. SPEC.md promises that
   unseparated items are reported as tied, so all three share a tier, and the order's `is_ahead` and
   `standings` still show that A leads B. The cost is that one item which was never compared with
-  anything puts every item in one tier.
+  anything puts every item in one tier, and `disagreements` then shows no overruled majority. The
+  alternative is to tier items by best possible place, which can part a pair that isn't separated.
 - **May the table keep ties?** SPEC.md says that it keeps only wins and places. It also keeps how
   often each pair was tied, or a pair that every judge called equal would look never compared, and
   how much weight named each item, so that an item which turns up later can count as last in earlier
   lists. It never keeps the lists.
 - **Whose are the "strongest disagreements"?** They're taken to be the order's: the pairs on which
   the lists most oppose it.
+- **Should `withdraw` be sure that a list was added?** Counts can't always tell. After adding "c, a",
+  "c, b" and "d", withdrawing "c" succeeds, and withdrawing "d" is then refused. Being sure would take
+  a fingerprint of each list, which SPEC.md's "keeps only" rules out.
+- **Should a saved table have a checksum?** About 4% of one-digit changes to a small one still read,
+  and some change the winner. A checksum would catch those, but would change the format.
+- **Must withdrawing be quick in a table of very many items?** Its checks take time in proportion to
+  all the items. Avoiding that needs more indexes, or a withdrawal that trusts its caller.
 
 ## Rules that must always hold
 1. Every list counts for exactly its weight, and its omitted items count as I said they should, even

@@ -30,7 +30,7 @@ A list is given best first. Its items can be any values that have `==` and `<` a
 | Call | What it does |
 |-|-|
 | `add(ranking)`, `merge(other)` | Count a list, or all of another table. They fail with `TooHeavy` if the total weight wouldn't fit in an Int. |
-| `withdraw(ranking)` | Undoes `add`. It fails with `NotInTable` if the counts rule the list out. |
+| `withdraw(ranking)` | Undoes `add`. It fails with `NotInTable` if that would leave a count negative, or a place beyond the last. |
 | `order_by_majority()` | The Schulze order, by strongest chains of majorities. It has `tiers`, `standings`, `is_ahead(a, b)` and `strength(a, b)`. |
 | `order_by_points()` | `tiers` and `points`, with +1 for each win and -1 for each defeat. On complete lists, that's the Borda order. |
 | `order_by_scale([12, 10, 8])` | The same, with your own points for each place. |
@@ -41,11 +41,11 @@ A list is given best first. Its items can be any values that have `==` and `<` a
 
 Tables can be compared with `==`, and written and read by `json` and `bytes`, so one can be kept, or merged on another machine.
 
-**Withdraw only what you added.** The table doesn't keep the lists, so it can't always tell. A list that fits the counts is subtracted, and adding it again repairs that.
+**Withdraw only what you added.** The table doesn't keep the lists, so it can't always tell. A list that fits the counts is subtracted, and adding it again repairs that. Until then, withdrawing a list that you did add may be refused.
 
 **A saved table has no checksum.** As it's read, its counts are checked against each other, which catches any one wrong place or count of defeats. Other damage may go unnoticed, such as a changed name, weight or count of ties.
 
-**A tier can be wide.** Two items that the chains can't separate always share a tier, and so does all that's between them. An item that was never compared therefore ties the whole order. `standings` then gives each item's best and worst possible place, and `rarely_compared` shows what to ask about next.
+**A tier can be wide.** Two items that the chains can't separate always share a tier, and so does all that's between them. An item that was never compared therefore ties the whole order. `standings` then gives each item's best and worst possible place, and `rarely_compared` shows what to ask about next. `disagreements` counts only the smaller side of a tied pair, so it shows no overruled majority within a tier.
 
 ## Size
 A table grows with the pairs that have been named together, and not with the number of lists. These times are from bench/main.stet, on one core, with text items.
@@ -56,7 +56,7 @@ A table grows with the pairs that have been named together, and not with the num
 | 10,000 of 5 | 1,000 | 25 ms | 3 ms | 0.5 s | 0.2 s | 0.4 ms |
 | 10 of 1,000 | 3,000 | 1 s | 0.1 s | 14 s | 3 to 5 s | 0.5 s |
 
-The last peaks at 700 MB. For n items, the majority order's time grows as n³, and the other reports' at most as n². Withdrawing a list also checks the pairs of often-named items that it omits, so a short list takes longer in a table of long ones: 0.15 s for a list of 5 among lists of 1,000.
+The last peaks at 700 MB. For n items, the majority order's time grows as n³, and the other reports' at most as n². Withdrawing a list checks it against every item in the table, so with 100,000 items a list of 10 takes 0.1 s to withdraw, though only 20 µs to add. It also checks the pairs of often-named items that it omits, so a short list takes longer in a table of long ones: 0.15 s for a list of 5 among lists of 1,000.
 
 ## What's proved
 The proofs are for tables of `Text`, and for calls that return. The same code runs for other types, and most tests use `Int`. The laws about several calls are in proved.stet, and the lemmas are in proofs/.
