@@ -33,8 +33,8 @@
 7. A pair's wins, losses and ties are never negative, and never add up to more than the table's
    weight, whatever I withdraw or read from a file.
 8. No item has a place beyond the table's last, so its places account for every list that placed it.
-9. I can release a program that uses the package, whatever its items are, without proving any of
-   the package's claims.
+9. I can release a program that uses the package, whatever its items are. I only have to prove the
+   package's claims where my own rely on them.
 
 ## Other rules
 - An item is in a table only while some list with a weight above 0 names it. A list with a weight of

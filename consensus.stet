@@ -212,8 +212,9 @@ fn numbered<Item: Key + Copy + Owned>(items: [Item]) -> Map<Item, Int> {
 
 // Every table is valid: it starts so, from `new` or from a file, and each method keeps it so.
 //
-// This isn't a claim on the type, and nothing that users call has a `proved require`, since a
-// user's release would have to prove those again for its own type of item.
+// It isn't a claim on the type, since a user who has claims of their own would have to prove that
+// again for their type of item. Nothing that users call has a `proved require`, which every user
+// would have to prove.
 pub spec fn Table.is_valid(self) -> Bool {
   @last.is_valid() and @unjudged.is_valid() and @last.weight + @unjudged.weight <= Int.max_value()
 }
