@@ -1,25 +1,7 @@
 # Notes
 
 ## Open questions
-- **What is a tie, when "can't separate" doesn't carry over?** Chains of majorities may put A ahead
-  of B, and yet separate neither from C. No list of tiers can say all of that. SPEC.md promises that
-  unseparated items are reported as tied, so all three share a tier, and the order's `is_ahead` and
-  `standings` still show that A leads B. The cost is that one item which was never compared with
-  anything puts every item in one tier, and `disagreements` then shows no overruled majority. The
-  alternative is to tier items by best possible place, which can part a pair that isn't separated.
-- **May the table keep ties?** SPEC.md says that it keeps only wins and places. It also keeps how
-  often each pair was tied, or a pair that every judge called equal would look never compared, and
-  how much weight named each item, so that an item which turns up later can count as last in earlier
-  lists. It never keeps the lists.
-- **Whose are the "strongest disagreements"?** They're taken to be the order's: the pairs on which
-  the lists most oppose it.
-- **Should `withdraw` be sure that a list was added?** Counts can't always tell. After adding "c, a",
-  "c, b" and "d", withdrawing "c" succeeds, and withdrawing "d" is then refused. Being sure would take
-  a fingerprint of each list, which SPEC.md's "keeps only" rules out.
-- **Should a saved table have a checksum?** About 4% of one-digit changes to a small one still read,
-  and some change the winner. A checksum would catch those, but would change the format.
-- **Must withdrawing be quick in a table of very many items?** Its checks take time in proportion to
-  all the items. Avoiding that needs more indexes, or a withdrawal that trusts its caller.
+None.
 
 ## Rules that must always hold
 1. Every list counts for exactly its weight, and its omitted items count as I said they should, even
@@ -27,16 +9,24 @@
 2. Tables merge exactly: I get the same table however I split up, order and merge my lists.
 3. Withdrawing a list that I added undoes it completely.
 4. An item that beats every other head to head comes first, alone, in the majority order.
-5. Items that the method can't separate are reported as tied, a tier is no wider than that needs,
-   and no item is lost or repeated.
+5. In the majority order and the orders by points and by average, items that the method can't
+   separate are reported as tied, a tier is no wider than that needs, and no item is lost or repeated.
 6. A change that's refused leaves my table as it was.
 7. A pair's wins, losses and ties are never negative, and never add up to more than the table's
    weight, whatever I withdraw or read from a file.
 8. No item has a place beyond the table's last, so its places account for every list that placed it.
 9. I can release a program that uses the package, whatever its items are. I only have to prove the
    package's claims where my own rely on them.
+10. No tie-breaker overrules the majorities. If the chains put one item ahead of another, it's in an
+    earlier tier of the final order, so an item that beats every other comes first, alone.
+11. The final order has each item once. Items share a tier only if neither the chains nor any of my
+    tie-breakers separate them, and an item's name never wins it a place or a seat.
+12. A shortlist never seats more items than it has seats, or seats an item while leaving out one from
+    the same or an earlier tier.
 
 ## Other rules
+- Besides wins and places, the table keeps how often each pair was tied, and how often each item was
+  named. It keeps no lists, and no fingerprints of them.
 - An item is in a table only while some list with a weight above 0 names it. A list with a weight of
   0 is accepted, and changes nothing.
 - Part of a list's weight can be withdrawn, by withdrawing the same list with a smaller weight.
@@ -45,8 +35,21 @@
 - An item that's omitted as last takes the table's last place, which moves as items come and go.
 - Two items that a list omits are neither tied nor compared by it, even if they count as last.
 - A majority is more wins than losses. Its strength is the difference, and ties don't affect it.
-- Items with equal points are listed in ascending order. Within a tier of the majority order, they're
-  by best possible place, and then in ascending order.
+- Items with equal points or averages are listed in ascending order. Within a tier of the majority
+  order, they're by best possible place, and then in ascending order.
+- An item's average is its points divided by its comparisons, which are its wins, losses and ties
+  against all the table's other items. With no comparisons it's 0. Averages are compared exactly.
+- A final order fills its tiers from the top. The contenders are the unplaced items that no unplaced
+  item is ahead of. Each tie-breaker in turn drops all but those that do best by it, and the rest are
+  the next tier. Those dropped contend again. Points, averages and scales are the whole table's.
+- A tier of a final order, and the contenders that it passed over, are each in ascending order. A
+  tie-breaker's position counts from 0.
+- Items that a casting list omits tie below all that it names, and items that the table lacks are
+  ignored. One that repeats any item is refused, even if it's never needed or the table lacks the item.
+- A shortlist seats whole tiers from the top while they fit. If seats remain, the next tier is tied
+  for them, and nobody below is seated. If the items run out, nothing is tied or open.
+- A seated item is safe if its worst possible place in the majority order is within the seats.
+- Asking for a negative number of seats is the caller's mistake, and panics.
 - For a pair that an order ties, the dissent is the smaller side. Items that the order leaves out
   aren't in its disagreements.
 - Reports never depend on the order in which lists arrived, and equal tables are saved alike.
