@@ -2,8 +2,10 @@
 
 pub module
 
-part points, majority, pairs, circles, saving, proofs/consensus
+part points, averages, majority, pairs, circles, saving, proofs/consensus
 
+import ./counts { Grid }
+import ./fractions { Fraction }
 import ./ranking as rankings
 import ./tally { Tally, share }
 

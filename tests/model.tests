@@ -12,10 +12,11 @@ pub type Weight = Int where 0 <= it <= 4
 // Item i has grades[i]. A higher grade is better, and 0 means that the item is omitted.
 pub data Ballot { grades: [Grade; 6], omitted: Omitted, weight: Weight }
 
-pub fn Ballot.ranking(self) -> Ranking<Int> {
-  tiers = [5, 4, 3, 2, 1].map(grade => all_items.filter(item => @grades[item] == grade))
-  Ranking.with_ties(tiers, @omitted, @weight)
+pub fn Ballot.tiers(self) -> List<List<Int>> {
+  [5, 4, 3, 2, 1].map(grade => all_items.filter(item => @grades[item] == grade))
 }
+
+pub fn Ballot.ranking(self) -> Ranking<Int> { Ranking.with_ties(@tiers(), @omitted, @weight) }
 
 pub fn table_of(ballots: [Ballot]) -> Table<Int> {
   var table = Table<Int>.new()
@@ -86,4 +87,22 @@ pub fn head_to_head(ballots: [Ballot], first: Int, second: Int) -> HeadToHead<In
     losses: wins(ballots, second, first),
     ties: ties(ballots, first, second),
   }
+}
+
+pub fn points(ballots: [Ballot], item: Int) -> Int {
+  items(ballots).sum(other => margin(ballots, item, other))
+}
+
+pub fn comparisons(ballots: [Ballot], item: Int) -> Int {
+  items(ballots).sum(other => {
+    wins(ballots, item, other) + wins(ballots, other, item) + ties(ballots, item, other)
+  })
+}
+
+// How many of the items have a lower average than this one.
+pub fn lower_averages(ballots: [Ballot], item: Int) -> Int {
+  items(ballots).count(other => {
+    points(ballots, other) * max(comparisons(ballots, item), 1)
+      < points(ballots, item) * max(comparisons(ballots, other), 1)
+  })
 }

@@ -1,0 +1,13 @@
+// A short way to write out cases. In an order, ">" parts tiers and "=" joins tied items.
+import consensus { Omitted, Ranking, Table }
+
+pub fn tiers(order: Str) -> List<List<Text>> {
+  order.split('>').map(tier => tier.split('=').map(item => copy item.trim()))
+}
+
+// Each list is given with its weight.
+pub fn table_from(omitted: Omitted, lists: [(Str, Int)]) -> Table<Text> {
+  var table = Table<Text>.new()
+  for (list, weight) in lists { table.add(Ranking.with_ties(tiers(list), omitted, weight)) }
+  table
+}
