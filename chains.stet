@@ -67,7 +67,7 @@ simd fn extend(edit row: [Int], strength: Int, onward: [Int]) {
   for to in 0..row.size { row[to] = max(row[to], min(strength, onward[to])) }
 }
 
-fn outranks(chains: [List<Int>], a: Int, b: Int) -> Bool { chains[a][b] > chains[b][a] }
+pub fn outranks(chains: [List<Int>], a: Int, b: Int) -> Bool { chains[a][b] > chains[b][a] }
 
 pub fn count_ahead_of(chains: [List<Int>], item: Int) -> Size {
   claim (result == 0) == every other in 0..chains.size { not is_ahead(chains, other, item) }

@@ -1,6 +1,6 @@
 // A slow, plain model, which keeps every list and reads the answers off them. Only `ranking` and
 // `table_of` call the package.
-import consensus { HeadToHead, Omitted, Ranking, Table }
+import consensus { HeadToHead, Omitted, PassedOver, Ranking, Table, TieBreaker }
 
 // With so few items, grades and weights, generated lists often overlap, tie and go round in
 // circles.
@@ -105,4 +105,63 @@ pub fn lower_averages(ballots: [Ballot], item: Int) -> Int {
     points(ballots, other) * max(comparisons(ballots, item), 1)
       < points(ballots, item) * max(comparisons(ballots, other), 1)
   })
+}
+
+// A tie-breaker. A casting list is given by its grades, as a ballot is.
+pub type Rule = points | average | scale([Grade; 3]) | casting([Grade; 6])
+
+pub fn Rule.tie_breaker(self) -> TieBreaker<Int> {
+  match self {
+    :points => :points
+    :average => :average
+    :scale(scale) => :scale(scale.map(grade => grade - 2))
+    :casting(grades) => :casting(Ballot { grades, omitted: :last, weight: 1 }.tiers())
+  }
+}
+
+// Higher is better.
+pub fn score(ballots: [Ballot], rule: Rule, item: Int) -> Int {
+  match rule {
+    :points => points(ballots, item)
+    :average => lower_averages(ballots, item)
+    :scale(scale) => {
+      var paid = 0
+      for index, count in places(ballots, item).first_items(3) {
+        paid += count * (scale[index] - 2)
+      }
+
+      paid
+    }
+    :casting(grades) => grades[item]
+  }
+}
+
+// Whether the chains put each item ahead of each other.
+pub fn ahead(ballots: [Ballot]) -> List<List<Bool>> {
+  links = margins(ballots)
+  strengths = all_items.map(a => all_items.map(b => strength(links, a, b)))
+  all_items.map(a => all_items.map(b => strengths[a][b] > strengths[b][a]))
+}
+
+// Each tier, with the contenders that it passed over.
+pub fn final_order(ballots: [Ballot], rules: [Rule]) -> List<(List<Int>, List<PassedOver<Int>>)> {
+  is_ahead = ahead(ballots)
+  var unplaced = items(ballots), tiers = List<(List<Int>, List<PassedOver<Int>>)>()
+  while not unplaced.is_empty() {
+    var left = unplaced.filter(item => not unplaced.any(other => is_ahead[other][item]))
+    var dropped = List<PassedOver<Int>>()
+    for tie_breaker, rule in rules {
+      best = left.map(item => score(ballots, rule, item)).max() else panic("someone contends")
+      for item in left {
+        if score(ballots, rule, item) < best { dropped.push(PassedOver { item, tie_breaker }) }
+      }
+
+      left.retain(item => not dropped.any(each => each.item == item))
+    }
+
+    unplaced.retain(item => not left.has(item))
+    tiers.push((left, dropped.sorted_by(each => each.item)))
+  }
+
+  tiers
 }
