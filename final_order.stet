@@ -15,10 +15,10 @@ pub type TieBreaker<Item: Owned> =
 pub type FinalOrder<Item: Key + Copy + Owned> {
   // Best first. The items in a tier are in ascending order.
   pub readonly tiers: List<List<Item>>,
-  // For each tier, the contenders that it passed over, in ascending order.
-  pub readonly passed_over: List<List<PassedOver<Item>>>,
   // The order whose ties were broken.
   pub readonly majority: MajorityOrder<Item>,
+  items: List<Item>,
+  rounds: List<tie_breaking.Round>,
 }
 
 // `tie_breaker` is the position of the one that dropped the item, counting from 0.
@@ -35,16 +35,19 @@ pub fn Table.final_order(self, tie_breakers: [TieBreaker<Item>]) -> FinalOrder<I
   marks = @marks(items, tie_breakers)
   majority = @order_by_majority()
   rounds = tie_breaking.rounds(majority.strengths, marks)
-  FinalOrder {
-    tiers: named(rounds.map(round => round.tier), items),
-    passed_over: rounds.map(round => {
-      round.passed_over.map(((number, tie_breaker)) => PassedOver {
-        item: items[number],
-        tie_breaker,
-      })
-    }),
-    majority,
-  }
+  FinalOrder { tiers: named(rounds.map(round => round.tier), items), majority, items, rounds }
+}
+
+// The contenders that were passed over for `tiers[index]`, in ascending order.
+//
+// They're named only when asked for, since n items can be passed over n^2 / 2 times in all.
+pub fn FinalOrder.passed_over(self, index: Int) -> List<PassedOver<Item>> {
+  require 0 <= index < @tiers.size
+
+  @rounds[index].passed_over.map(((number, tie_breaker)) => PassedOver {
+    item: @items[number],
+    tie_breaker,
+  })
 }
 
 // Each item's place by each tie-breaker.

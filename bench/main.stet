@@ -1,4 +1,4 @@
-// Times the package on three kinds of load. The lists are noisy views of one true order.
+// Times the package on four kinds of load. The lists are noisy views of one true order.
 import consensus { Omitted, Ranking, Table }
 import random
 
@@ -36,7 +36,17 @@ fn run(item_count: Size, list_count: Size, list_size: Size, omitted: Omitted) {
   })
 
   time("order_by_points", () => table.order_by_points().tiers.size)
+  time("order_by_average", () => table.order_by_average().tiers.size)
   time("order_by_majority", () => table.order_by_majority().tiers.size)
+  time("final_order", () => {
+    table.final_order([
+      :average,
+      :points,
+      :scale([3, 2, 1]),
+      :casting(names.map(name => [name])),
+    ]).tiers.size
+  })
+
   time("circles", () => table.circles().size)
   tiers = table.order_by_points().tiers
   time("disagreements", () => table.disagreements(tiers, limit: 10).size)
@@ -52,4 +62,7 @@ fn main() {
   run(item_count: 20, list_count: 1_000_000, list_size: 10, omitted: :last)
   run(item_count: 1000, list_count: 10_000, list_size: 5, omitted: :unjudged)
   run(item_count: 3000, list_count: 10, list_size: 1000, omitted: :last)
+
+  // Nothing is compared, so there are no chains to find, and each tier passes over all the rest.
+  run(item_count: 3000, list_count: 30_000, list_size: 1, omitted: :unjudged)
 }

@@ -5,7 +5,9 @@ import ./notation { table_from, tiers }
 
 // For each tier, such as "a 0, b 1" if the first tie-breaker dropped a and the second dropped b.
 fn passed_over(order: FinalOrder<Text>) -> List<Text> {
-  order.passed_over.map(all => all.map(each => "{each.item} {each.tie_breaker}").join(", "))
+  List.filled_by(order.tiers.size, index => {
+    order.passed_over(index).map(each => "{each.item} {each.tie_breaker}").join(", ")
+  })
 }
 
 test "tiers are filled from the top, by each tie-breaker in turn" (
@@ -17,7 +19,7 @@ test "tiers are filled from the top, by each tie-breaker in turn" (
   order = table_of(some_ballots).final_order(rules.map(rule => rule.tie_breaker()))
   expected = model.final_order(some_ballots, rules)
   expect order.tiers == expected.map(tier => tier.0)
-  expect order.passed_over == expected.map(tier => tier.1)
+  for index, tier in expected { expect order.passed_over(index) == tier.1 }
 }
 
 test "no tie-breaker overrules the majorities, and a tier holds only what nothing separates" (
@@ -112,6 +114,6 @@ test "a casting list that repeats an item is refused, even if it's never needed"
 test "an empty table has an empty final order" {
   table = Table<Text>.new()
   order = table.final_order([:points, :average, :scale([1]), :casting(tiers("a"))])
-  expect order.tiers.is_empty() and order.passed_over.is_empty()
+  expect order.tiers.is_empty()
   expect table.final_order([:casting(tiers("a > a"))]) fails Repeated { index: 1 }
 }
