@@ -1,5 +1,5 @@
 # consensus
-A Stet package that combines many ranked lists, which may be partial or tied, as surveys, taste panels and competing search methods produce. It folds them into a table of how often each item beat each other item and took each place. From that it gives an overall order, that order's strongest disagreements, any circular majorities, and the pairs that were rarely compared.
+A Stet package that combines many ranked lists, which may be partial or tied, as surveys, taste panels and competing search methods produce. It folds them into a table of how often each item beat each other item and took each place. From that it gives an overall order, a shortlist with its ties broken by your own rules, an order's strongest disagreements, any circular majorities, and the pairs that were rarely compared.
 
 Add it to your project with `stet add PATH_TO_THIS_FOLDER me/consensus`.
 
@@ -34,6 +34,8 @@ A list is given best first. Its items can be any values that have `==` and `<` a
 | `order_by_majority()` | The Schulze order, by strongest chains of majorities. It has `tiers`, `standings`, `is_ahead(a, b)` and `strength(a, b)`. |
 | `order_by_points()` | `tiers` and `points`, with +1 for each win and -1 for each defeat. On complete lists, that's the Borda order. |
 | `order_by_scale([12, 10, 8])` | The same, with your own points for each place. |
+| `order_by_average()` | `tiers`, `points` and `comparisons`. An item's average is its points divided by its wins, losses and ties, or 0 if it has none, so being judged often is no advantage. |
+| `final_order([:average, :points])` | The majority order, with its ties broken by your tie-breakers. It has `tiers`, `passed_over(index)`, `shortlist(seats)` and the `majority` order itself. |
 | `disagreements(tiers, limit: 10)` | The pairs on which the lists most oppose an order. Majorities that it overrules come first. |
 | `circles()` | Each group of items whose majorities go round in a circle, with an example. |
 | `rarely_compared(fewer_than: 5, limit: 10)` | The pairs with the fewest wins, losses and ties. In both reports, `limit` is optional. |
@@ -46,6 +48,41 @@ Tables can be compared with `==`, and written and read by `json` and `bytes`, so
 **A saved table has no checksum.** As it's read, its counts are checked against each other, which catches any one wrong place or count of defeats. Other damage may go unnoticed, such as a changed name, weight or count of ties.
 
 **A tier can be wide.** Two items that the chains can't separate always share a tier, and so does all that's between them. An item that was never compared therefore ties the whole order. `standings` then gives each item's best and worst possible place, and `rarely_compared` shows what to ask about next. `disagreements` counts only the smaller side of a tied pair, so it shows no overruled majority within a tier.
+
+## Breaking ties, and picking a shortlist
+```stet
+import me/consensus { Ranking, Table }
+
+fn main() {
+  var table = Table<Text>.new()
+  table.add(Ranking.of(["Assam", "Bancha", "Ceylon", "Darjeeling"], :last))
+  table.add(Ranking.of(["Bancha", "Ceylon", "Darjeeling", "Assam"], :last))
+
+  // The majority order ties all four. By points, it's Bancha > Assam = Ceylon > Darjeeling.
+  shortlist = table.final_order([:points]).shortlist(2)
+
+  // This prints "Bancha, safe: true", and then "Assam and Ceylon tie for 1".
+  for seat in shortlist.seated { Console.print("{seat.item}, safe: {seat.is_safe}") }
+  Console.print("{shortlist.tied.join(" and ")} tie for {shortlist.open_seats}")
+
+  // The chair's list settles that. This prints "Ceylon passed over Assam by tie-breaker 1".
+  order = table.final_order([:points, :casting([["Ceylon"], ["Assam"]])])
+  for each in order.passed_over(1) {
+    Console.print("{order.tiers[1][0]} passed over {each.item} by tie-breaker {each.tie_breaker}")
+  }
+}
+```
+
+A tie-breaker is `:points`, `:average`, `:scale([12, 10, 8])` or `:casting(tiers)`, and you can give any number of them. The first three go by the whole table. Items that a casting list omits tie below all that it names, and items that the table lacks are ignored. If one repeats an item, `final_order` fails with `Repeated`, even if that list is never needed.
+
+Tiers are filled from the top:
+1. The contenders are the unplaced items that no unplaced item is ahead of, by chains of majorities.
+2. Each tie-breaker in turn drops all but the remaining contenders that do best by it.
+3. Those left form the next tier, in ascending order. The dropped ones contend again for the tier after it.
+
+`passed_over(index)` lists the contenders that were dropped for `tiers[index]`, each with the position of the tie-breaker that dropped it. Both count from 0. An item may also come later just because it wasn't yet a contender, so an earlier tier needn't be ahead of a later one by the chains.
+
+`shortlist(seats)` takes 0 or more seats, and fills `seated` with whole tiers from the top while they fit. If seats remain and the next tier doesn't fit, it's `tied` for those `open_seats`, and nobody below is seated. Otherwise nothing is tied or open. A seat `is_safe` if its item's worst possible place in the majority order is within the seats, so that no choice of tie-breakers could unseat it.
 
 ## Size
 A table grows with the pairs that have been named together, and not with the number of lists. These times are from bench/main.stet, on one core, with text items.

@@ -2,7 +2,7 @@
 
 pub module
 
-part points, averages, majority, final_order, pairs, circles, saving, proofs/consensus
+part points, averages, majority, final_order, shortlist, pairs, circles, saving, proofs/consensus
 
 import ./counts { Grid }
 import ./fractions { Fraction }

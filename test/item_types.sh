@@ -27,10 +27,15 @@ fn is_usable<Item: Key + Ordered + Copy + Owned + Json + Bytes<Anywhere>>(a: Ite
   table.withdraw(Ranking<Item>.of([a, b], :last))
 
   order = table.order_by_majority()
+  final = table.final_order([:points, :average, :scale([1]), :casting([[b], [a]])])
   order.tiers == [[a], [b]]
     and order.is_ahead(a, b)
     and table.order_by_points().tiers == order.tiers
     and table.order_by_scale([1]).tiers == order.tiers
+    and table.order_by_average().tiers == order.tiers
+    and final.tiers == order.tiers
+    and final.passed_over(0).is_empty()
+    and final.shortlist(1).seated.map(seat => (seat.item, seat.is_safe)) == [(a, true)]
     and table.places(b) == [2, 3]
     and table.circles().is_empty()
     and table.disagreements([[b], [a]]) == [table.head_to_head(b, a)]

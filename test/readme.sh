@@ -1,5 +1,5 @@
 #!/bin/sh
-# Adds the package to a new program, as a user would, and releases README.md's example.
+# Adds the package to a new program, as a user would, and releases README.md's examples.
 set -eu
 
 package=$PWD
@@ -9,8 +9,18 @@ cd "$user"
 
 stet new . tool empty > /dev/null
 stet add "$package" me/consensus > /dev/null
-sed -n '/^```stet$/,/^```$/p' "$package/README.md" | grep -v '^```' > src/main.stet
-stet release
 
-test "$(out/main)" = "tea
+# Takes the example's number, and what it should print.
+try_example() {
+  awk -v wanted="$1" '/^```/ { inside = /stet/ && ++seen == wanted; next } inside' \
+    "$package/README.md" > src/main.stet
+  stet release
+  test "$(out/main)" = "$2"
+}
+
+try_example 1 "tea
 cocoa = coffee"
+
+try_example 2 "Bancha, safe: true
+Assam and Ceylon tie for 1
+Ceylon passed over Assam by tie-breaker 1"
