@@ -85,6 +85,7 @@ pub fn Table.order_by_majority(self) -> MajorityOrder<Item> {
   }
 
   in_order = tiers.flat_map(tier => tier)
+  proof permutation_all(in_order, range_list(0, items.size), number => 0 <= number < items.size)
   order = MajorityOrder {
     tiers: named(tiers, items),
     standings: in_order.map(number => standing(strengths, number, items[number])),

@@ -1,4 +1,5 @@
 // Laws about several calls. This file is only here for its proofs, and users can't import it.
+import ./chains
 import ./consensus { HeadToHead, MajorityOrder, Omitted, PointsOrder, Ranking, SavedTable, Table }
 import ./ranking { flattened, has_no_repeat, is_level }
 import ./tally { Tally, same_tallies, share }
@@ -181,9 +182,22 @@ pub fn counts_fit(table: Table<Text>, a: Text, b: Text) -> [Int; 4] {
   [table.weight(), table.wins(a, b), table.ties(a, b), table.margin(a, b)]
 }
 
-// Generic code is proved for the types that it's used with, so these use it with Text.
-pub fn majority_order(table: Table<Text>) -> MajorityOrder<Text> { table.order_by_majority() }
+// So a majority order is well formed: its `where` is checked as it's made, and never fails. The
+// exceptions are only for those helpers' own indexes and sums, and none of them makes an order.
+pub fn majority_order(table: Table<Text>) -> MajorityOrder<Text> {
+  proved require table.is_valid()
+  claim never panics except [
+    consensus.named,
+    Table.margin,
+    Tally.lead,
+    chains.pass_through,
+    chains.outranks,
+  ]
 
+  table.order_by_majority()
+}
+
+// Generic code is proved for the types that it's used with, so these use it with Text.
 pub fn points_order(table: Table<Text>) -> PointsOrder<Text> { table.order_by_points() }
 
 pub fn scale_order(table: Table<Text>, scale: [Int]) -> PointsOrder<Text> {

@@ -47,6 +47,8 @@ pub fn Ranking.of(items: [Item], omitted: Omitted, weight: Int = 1) -> Ranking<I
 // Makes a ranking from its tiers, best first. The items in a tier are tied.
 pub fn Ranking.with_ties(tiers: [List<Item>], omitted: Omitted, weight: Int = 1) -> Ranking<Item>
     fails Repeated | NegativeWeight {
+  // So the places are in range: Ranking's `where` is checked here, and never fails.
+  claim never panics
   claim succeeds == (weight >= 0 and has_no_repeat(flattened(tiers)))
   claim (fails NegativeWeight) == (weight < 0)
   claim if succeeds {
