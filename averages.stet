@@ -10,40 +10,144 @@ pub data AverageOrder<Item: Key> {
 
 // The points are those of `order_by_points`.
 pub fn Table.order_by_average(self) -> AverageOrder<Item> {
+  claim is_permutation(result.tiers.flat_map(tier => tier), @items()) and result.is_by_average()
+  claim every item: Item {
+    result.points.has(item) == @has(item) and result.comparisons.has(item) == @has(item)
+  }
+
+  claim every item, points in result.points {
+    if @is_valid() { points == @items().sum(other => @net_wins(item, other)) }
+  }
+
+  claim every item, comparisons in result.comparisons {
+    if @is_valid() {
+      comparisons == @items().sum(other => @times_compared(item, other))
+    }
+  }
+
   items = @items()
   points = @order_by_points().points
   comparisons = @comparisons()
   averages = items.map(item => Fraction.average(points[item], comparisons[item]))
-  AverageOrder { tiers: named(fractions.tiers(averages), items), points, comparisons }
+  order = AverageOrder { tiers: named(fractions.tiers(averages), items), points, comparisons }
+  prove every a in 0..items.size {
+    averages[a].numerator == order.numerator(items[a])
+      and averages[a].denominator == order.denominator(items[a])
+  }
+
+  prove every a in 0..items.size {
+    every b in 0..items.size {
+      order.is_higher(items[a], items[b]) == averages[a].is_greater(averages[b])
+    }
+  }
+
+  order
 }
 
 fn Table.comparisons(self) -> Map<Item, i128> {
+  claim every item: Item { result.has(item) == @has(item) }
+  claim every item, comparisons in result {
+    if @is_valid() {
+      comparisons == @items().sum(other => @times_compared(item, other))
+    }
+  }
+
   items = @items()
+  last = pair_totals(items, @last)
+  unjudged = pair_totals(items, @unjudged)
 
   // A ranking in `last` compares two items if it names either. So count the rankings that name each
-  // of the two, and then take off those that were counted twice.
+  // of the two, and take off those that name both. The others compare them if they name both.
   all_named = items.sum(item => i128(@last.named.get(item)))
-  var comparisons =
-    Map.of(items, item => (item, i128(items.size - 2) * @last.named.get(item) + all_named))
-  count_pairs(edit comparisons, @last.above, -1)
-  count_pairs(edit comparisons, @last.level, -1)
+  var comparisons = Map<Item, i128>()
+  for done, item in items {
+    invariant every each: Item { comparisons.has(each) == items[..done].has(each) }
+    invariant every each, total in comparisons {
+      if @is_valid() { total == items.sum(other => @times_compared(each, other)) }
+    }
 
-  // The other rankings compare two items if they name both.
-  count_pairs(edit comparisons, @unjudged.above, 1)
-  count_pairs(edit comparisons, @unjudged.level, 1)
+    naming_either = (i128(items.size) - 2) * @last.named.get(item) + all_named - last[item]
+    proof if @is_valid() { comparisons_add_up(self, item) }
+    comparisons[item] = naming_either + unjudged[item]
+  }
+
   comparisons
 }
 
-// Adds each pair's count to both of its items' totals, or with a sign of -1, takes it off.
-fn count_pairs<Item: Key + Copy + Owned>(
-  edit totals: Map<Item, i128>,
-  pairs: Grid<Item, Item>,
-  sign: Int,
-) {
+// How often each item was named together with another, added up over all the others.
+fn pair_totals<Item: Key + Ordered + Copy + Owned>(
+  items: [Item],
+  tally: Tally<Item>,
+) -> Map<Item, i128> {
+  claim every item in items { result.get(item) == tally.pair_total(item) }
+
+  var totals = Map.of(items, item => (item, i128(0)))
+  prove every item in items { totals.get(item) == 0 }
+  count_pairs(edit totals, tally.above)
+  count_pairs(edit totals, tally.level)
+  totals
+}
+
+// Adds each pair's count to both of its items' totals.
+fn count_pairs<Item: Key + Copy + Owned>(edit totals: Map<Item, i128>, pairs: Grid<Item, Item>) {
+  claim every item: Item { totals.has(item) == (old totals).has(item) }
+  claim every item, before in old totals {
+    totals[item] == before + pairs.row_total(item) + pairs.column_total(item)
+  }
+
   for first, row in pairs.rows {
+    invariant every item: Item { totals.has(item) == (old totals).has(item) }
+    invariant every item, before in old totals {
+      totals[item]
+        == before
+          + share(not _rest.has(item), pairs.row_total(item))
+          + pairs.column_total(item)
+          - _rest.entry_list().sum(entry => entry.value.get(item))
+    }
+
+    spec start = totals
     for second, count in row.nonzero {
-      totals[first] += i128(sign) * count
-      totals[second] += i128(sign) * count
+      invariant every item: Item { totals.has(item) == (old totals).has(item) }
+      invariant every item, before in start {
+        totals[item]
+          == before
+            + share(item == first, row.total() - _rest.entry_list().sum(entry => entry.value))
+            + share(not _rest.has(item), row.get(item))
+      }
+
+      totals[first] += count
+      totals[second] += count
+    }
+  }
+}
+
+// The rest is for the claims above, and is never compiled.
+
+// Only a valid table's counts are known to fit in an Int.
+pub spec fn Table.times_compared(self, a: Item, b: Item) -> Int {
+  if @is_valid() { @wins(a, b) + @wins(b, a) + @ties(a, b) } else { 0 }
+}
+
+// Whether one item's average is higher than another's.
+pub spec fn AverageOrder.is_higher<Item: Key + Copy + Owned>(self, a: Item, b: Item) -> Bool {
+  @numerator(a) * @denominator(b) > @numerator(b) * @denominator(a)
+}
+
+spec fn AverageOrder.numerator<Item: Key + Copy + Owned>(self, item: Item) -> Int {
+  share((@comparisons.get(item) else 0) > 0, @points.get(item) else 0)
+}
+
+spec fn AverageOrder.denominator<Item: Key + Copy + Owned>(self, item: Item) -> Int {
+  max(@comparisons.get(item) else 0, 1)
+}
+
+// No tier is empty, and an item is in an earlier tier than just those with lower averages.
+pub spec fn AverageOrder.is_by_average<Item: Key + Copy + Owned>(self) -> Bool {
+  (every tier in @tiers { tier.size > 0 }) and every i in 0..@tiers.size {
+    every j in 0..@tiers.size {
+      every a in @tiers[i] {
+        every b in @tiers[j] { @is_higher(a, b) == (i < j) }
+      }
     }
   }
 }

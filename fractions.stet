@@ -1,5 +1,7 @@
 // Orders fractions exactly, however large their parts are.
 
+import big { Integer }
+
 pub data Fraction { numerator: i128, denominator: i128 } where denominator > 0
 
 // The average of nothing is 0.
@@ -12,26 +14,87 @@ pub fn Fraction.average(total: i128, count: i128) -> Fraction {
 }
 
 fn Fraction.exceeds(self, other: Fraction) -> Bool {
-  // Cross-multiplying could overflow, but `mul_div` is exact. A number is less than a whole number
-  // just if it still is when rounded down.
-  match other.numerator.mul_div(@denominator, other.denominator, :floor) {
-    some(scaled) => scaled < @numerator
-    none => other.numerator < 0  // It's beyond every i128, on one side or the other.
-  }
+  claim result == @is_greater(other)
+
+  product(@numerator, other.denominator).compare(product(other.numerator, @denominator)) > 0
 }
+
+// At large weights, this doesn't fit in an i128.
+fn product(a: i128, b: i128) -> Integer { Integer.from_i128(a).mul(Integer.from_i128(b)) }
 
 // The fractions' indexes, highest first. Equal fractions share a tier, in the order given.
 pub fn tiers(fractions: [Fraction]) -> List<List<Int>> {
-  var order = List.filled_by(fractions.size, index => Int(index))
-  order.sort_with((a, b) => fractions[a].exceeds(fractions[b]))
+  claim is_permutation(result.flat_map(tier => tier), range_list(0, fractions.size))
+  claim every tier in result {
+    tier.size > 0 and every index in tier { 0 <= index < fractions.size }
+  }
 
-  var tiers = List<List<Int>>(), start = 0
-  for end in 1..=order.size {
-    if end == order.size or fractions[order[start]].exceeds(fractions[order[end]]) {
-      tiers.push(copy order[start..end])
-      start = end
+  claim every i in 0..result.size {
+    every j in 0..result.size {
+      every a in result[i] {
+        every b in result[j] { fractions[a].is_greater(fractions[b]) == (i < j) }
+      }
     }
   }
 
+  order = highest_first(fractions)
+  var tiers = List<List<Int>>(), start = 0
+  while start < order.size {
+    invariant 0 <= start <= order.size and tiers.flat_map(tier => tier) == order[..start]
+    invariant every tier in tiers {
+      every index in tier {
+        0 <= index < fractions.size and every later in start..order.size {
+          fractions[index].is_greater(fractions[order[later]])
+        }
+      }
+    }
+
+    var end = start + 1
+    while end < order.size and not fractions[order[start]].exceeds(fractions[order[end]]) {
+      invariant start < end <= order.size
+      invariant every at in start..end {
+        not fractions[order[start]].is_greater(fractions[order[at]])
+      }
+
+      end += 1
+    }
+
+    tiers.push(copy order[start..end])
+    start = end
+  }
+
   tiers
+}
+
+fn highest_first(fractions: [Fraction]) -> List<Int> {
+  claim is_permutation(result, range_list(0, fractions.size))
+  claim every index in result { 0 <= index < fractions.size }
+  claim every j in 0..result.size {
+    every i in 0..j { not fractions[result[j]].is_greater(fractions[result[i]]) }
+  }
+
+  var order = List.filled_by(fractions.size, index => Int(index))
+  prove every a in order { 0 <= a < fractions.size }
+  prove is_strict_weak_order(order, (a, b) => fractions[a].is_greater(fractions[b]))
+  prove is_strict_weak_order(order, (a, b) => fractions[a].exceeds(fractions[b]))
+  order.sort_with((a, b) => fractions[a].exceeds(fractions[b]))
+  order
+}
+
+// The rest is for the claims above, and is never compiled.
+
+pub spec fn Fraction.is_greater(self, other: Fraction) -> Bool {
+  opaque
+  @numerator * other.denominator > other.numerator * @denominator
+}
+
+proof fn is_asymmetric(a: Fraction, b: Fraction) {
+  about a.is_greater(b)
+  claim not (a.is_greater(b) and b.is_greater(a))
+}
+
+// If `a` is greater than `c`, then anything else is less than the one or greater than the other.
+proof fn has_no_gap(a: Fraction, b: Fraction, c: Fraction) {
+  about a.is_greater(c), a.is_greater(b)
+  claim if a.is_greater(c) { a.is_greater(b) or b.is_greater(c) }
 }

@@ -1,6 +1,8 @@
 // Laws about several calls. This file is only here for its proofs, and users can't import it.
 import ./chains
-import ./consensus { HeadToHead, MajorityOrder, Omitted, PointsOrder, Ranking, SavedTable, Table }
+import ./consensus {
+  AverageOrder, HeadToHead, MajorityOrder, Omitted, PointsOrder, Ranking, SavedTable, Table,
+}
 import ./ranking { flattened, has_no_repeat, is_level }
 import ./tally { Tally, same_tallies, share }
 
@@ -203,6 +205,8 @@ pub fn points_order(table: Table<Text>) -> PointsOrder<Text> { table.order_by_po
 pub fn scale_order(table: Table<Text>, scale: [Int]) -> PointsOrder<Text> {
   table.order_by_scale(scale)
 }
+
+pub fn average_order(table: Table<Text>) -> AverageOrder<Text> { table.order_by_average() }
 
 pub fn head_to_head(table: Table<Text>, a: Text, b: Text) -> HeadToHead<Text> {
   table.head_to_head(a, b)

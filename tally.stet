@@ -348,6 +348,19 @@ pub spec fn Tally.net_lead(self, item: Item) -> Int {
   @above.row_total(item) - @above.column_total(item)
 }
 
+// This is `together`, for any counts at all.
+pub spec fn Tally.naming_both(self, a: Item, b: Item) -> Int {
+  @above.get(a, b) + @above.get(b, a) + @level.get(a, b) + @level.get(b, a)
+}
+
+// The weight that names an item together with each other, added up.
+pub spec fn Tally.pair_total(self, item: Item) -> Int {
+  @above.row_total(item)
+    + @above.column_total(item)
+    + @level.row_total(item)
+    + @level.column_total(item)
+}
+
 // The weight that omits both of two different items.
 spec fn Tally.omitting_both(self, a: Item, b: Item) -> Int {
   @weight - @named.get(b) - @naming_only(a, b)

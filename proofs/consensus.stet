@@ -131,3 +131,30 @@ proof fn margins_add_up<Item: Key + Ordered + Copy + Owned>(table: Table<Item>, 
       + table.unjudged.lead(item, other),
   )
 }
+
+proof fn comparisons_add_up<Item: Key + Ordered + Copy + Owned>(table: Table<Item>, item: Item) {
+  require table.is_valid(), table.has(item)
+
+  spec items = table.items()
+  claim items.sum(other => table.times_compared(item, other))
+    == (items.size - 2) * table.last.named.get(item)
+      + items.sum(other => table.last.named.get(other))
+      - table.last.pair_total(item)
+      + table.unjudged.pair_total(item)
+
+  table.last.pairs_add_up(item, items)
+  table.unjudged.pairs_add_up(item, items)
+
+  // The formula for a pair counts an item twice against itself.
+  if items.find(item) is some(at) {
+    sum_differs_at(
+      items,
+      at,
+      other => table.times_compared(item, other),
+      other => table.last.named.get(item)
+        + table.last.named.get(other)
+        - table.last.naming_both(item, other)
+        + table.unjudged.naming_both(item, other),
+    )
+  }
+}

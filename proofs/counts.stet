@@ -89,3 +89,32 @@ pub proof fn sum_by_keys<K: Key + Copy + Owned, V: Owned + Copy>(
     }
   }
 }
+
+// Looking up a key with each of all the keys finds its whole row, and its whole column.
+pub proof fn lines_add_up<K: Key + Copy + Owned>(grid: Grid<K, K>, key: K, keys: [K]) {
+  require grid.is_sparse(), keys.all_distinct(each => each)
+  require every a: K {
+    every b: K { grid.get(a, b) == 0 or (keys.has(a) and keys.has(b)) }
+  }
+
+  claim keys.sum(other => grid.get(key, other)) == grid.row_total(key)
+  claim keys.sum(other => grid.get(other, key)) == grid.column_total(key)
+
+  prove keys.sum(other => grid.get(key, other)) == grid.row_total(key) by {
+    if grid.rows.get(key) is some(row) {
+      prove every other, _ in row.nonzero { grid.get(key, other) != 0 and keys.has(other) }
+      sum_by_keys(row.nonzero, keys, count => count)
+    }
+  }
+
+  prove every other, row in grid.rows { keys.has(other) } by {
+    prove grid.get(other, row.nonzero.key_at(0)) != 0
+  }
+
+  sum_by_keys(grid.rows, keys, row => row.get(key))
+  sum_same(
+    keys,
+    other => grid.get(other, key),
+    other => if grid.rows.get(other) is some(row) { row.get(key) } else { 0 },
+  )
+}

@@ -66,22 +66,14 @@ pub proof fn Tally.leads_add_up(self, item: Item, items: [Item]) {
   require items.all_distinct(each => each), every each, _ in @named.nonzero { items.has(each) }
   claim items.sum(other => @lead(item, other)) == @net_lead(item)
 
-  prove items.sum(other => @above.get(item, other)) == @above.row_total(item) by {
-    if @above.rows.get(item) is some(row) {
-      prove every other, _ in row.nonzero { @above.get(item, other) != 0 and items.has(other) }
-      counts.sum_by_keys(row.nonzero, items, count => count)
-    }
-  }
+  counts.lines_add_up(@above, item, items)
+}
 
-  prove every other, row in @above.rows { items.has(other) } by {
-    prove @above.get(other, row.nonzero.key_at(0)) != 0
-  }
+pub proof fn Tally.pairs_add_up(self, item: Item, items: [Item]) {
+  require @is_valid()
+  require items.all_distinct(each => each), every each, _ in @named.nonzero { items.has(each) }
+  claim items.sum(other => @naming_both(item, other)) == @pair_total(item)
 
-  counts.sum_by_keys(@above.rows, items, row => row.get(item))
-  sum_same(
-    items,
-    other => @above.get(other, item),
-    other => if @above.rows.get(other) is some(row) { row.get(item) } else { 0 },
-  )
-  prove items.sum(other => @above.get(other, item)) == @above.column_total(item)
+  counts.lines_add_up(@above, item, items)
+  counts.lines_add_up(@level, item, items)
 }
