@@ -1,0 +1,57 @@
+// Lemmas for the claims in tie_breaking.stet.
+part of tie_breaking
+
+proof fn round_is_added(
+  rounds: [Round],
+  round: Round,
+  strengths: [List<Int>],
+  marks: [List<Int>],
+  unplaced: [Int],
+) {
+  require are_rounds(rounds, strengths, marks), round.is_fair(marks)
+  require is_permutation(placed(rounds) + unplaced, range_list(0, strengths.size))
+  require every item in 0..strengths.size {
+    round.has_contender(item)
+      == (unplaced.has(item) and count_ahead(strengths, unplaced, item) == 0)
+  }
+
+  claim are_rounds(rounds + [round], strengths, marks)
+
+  is_split(placed(rounds), unplaced, strengths.size)
+  prove every item in 0..strengths.size {
+    round.has_contender(item) == contends(strengths, placed(rounds), item)
+  } by {
+    count_range(unplaced, other => chains.is_ahead(strengths, other, item))
+  }
+
+  prove every index in 0..=rounds.size { (rounds + [round])[..index] == rounds[..index] }
+}
+
+proof fn is_split(early: [Int], late: [Int], count: Int) {
+  require is_permutation(early + late, range_list(0, count))
+  claim every item in 0..count { early.has(item) != late.has(item) }
+
+  permutation_distinct(early + late, range_list(0, count), item => item)
+}
+
+proof fn tier_is_moved(
+  strengths: [List<Int>],
+  placed: [Int],
+  tier: [Int],
+  before: [Int],
+  after: [Int],
+) {
+  require is_ascending(tier), is_ascending(before), every item in tier { before.has(item) }
+  require after == before.filter(item => not tier.has(item))
+  require is_permutation(placed + before, range_list(0, strengths.size))
+  claim is_permutation(placed + tier + after, range_list(0, strengths.size))
+  claim is_ascending(after)
+  claim every item in after {
+    count_ahead(strengths, before, item)
+      == count_ahead(strengths, tier, item) + count_ahead(strengths, after, item)
+  }
+
+  same_members_sorted(tier, before.filter(item => tier.has(item)), (a, b) => a < b)
+  permutation_partition(before, item => tier.has(item), item => not tier.has(item))
+  prove is_permutation(tier + after, before)
+}
