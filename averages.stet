@@ -31,8 +31,8 @@ pub fn Table.order_by_average(self) -> AverageOrder<Item> {
   averages = items.map(item => Fraction.average(points[item], comparisons[item]))
   order = AverageOrder { tiers: named(fractions.tiers(averages), items), points, comparisons }
   prove every a in 0..items.size {
-    averages[a].numerator == order.numerator(items[a])
-      and averages[a].denominator == order.denominator(items[a])
+    averages[a].numerator == share(order.comparisons[items[a]] > 0, order.points[items[a]])
+      and averages[a].denominator == max(order.comparisons[items[a]], 1)
   }
 
   prove every a in 0..items.size {
@@ -128,17 +128,24 @@ pub spec fn Table.times_compared(self, a: Item, b: Item) -> Int {
   if @is_valid() { @wins(a, b) + @wins(b, a) + @ties(a, b) } else { 0 }
 }
 
-// Whether one item's average is higher than another's.
+// With no comparisons, an average is 0.
+pub spec fn is_higher_average(
+  points: Int,
+  count: Int,
+  other_points: Int,
+  other_count: Int,
+) -> Bool {
+  share(count > 0, points) * max(other_count, 1)
+    > share(other_count > 0, other_points) * max(count, 1)
+}
+
 pub spec fn AverageOrder.is_higher<Item: Key + Copy + Owned>(self, a: Item, b: Item) -> Bool {
-  @numerator(a) * @denominator(b) > @numerator(b) * @denominator(a)
-}
-
-spec fn AverageOrder.numerator<Item: Key + Copy + Owned>(self, item: Item) -> Int {
-  share((@comparisons.get(item) else 0) > 0, @points.get(item) else 0)
-}
-
-spec fn AverageOrder.denominator<Item: Key + Copy + Owned>(self, item: Item) -> Int {
-  max(@comparisons.get(item) else 0, 1)
+  is_higher_average(
+    @points.get(a) else 0,
+    @comparisons.get(a) else 0,
+    @points.get(b) else 0,
+    @comparisons.get(b) else 0,
+  )
 }
 
 // No tier is empty, and an item is in an earlier tier than just those with lower averages.

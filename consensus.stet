@@ -3,6 +3,7 @@
 pub module
 
 part points, averages, majority, final_order, shortlist, pairs, circles, saving, proofs/consensus
+part proofs/final_order
 
 import ./counts { Grid }
 import ./fractions { Fraction }

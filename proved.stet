@@ -1,7 +1,8 @@
 // Laws about several calls. This file is only here for its proofs, and users can't import it.
 import ./chains
 import ./consensus {
-  AverageOrder, HeadToHead, MajorityOrder, Omitted, PointsOrder, Ranking, SavedTable, Table,
+  AverageOrder, FinalOrder, HeadToHead, MajorityOrder, Omitted, PassedOver, PointsOrder, Ranking,
+  SavedTable, Table, TieBreaker,
 }
 import ./ranking { flattened, has_no_repeat, is_level }
 import ./tally { Tally, same_tallies, share }
@@ -207,6 +208,14 @@ pub fn scale_order(table: Table<Text>, scale: [Int]) -> PointsOrder<Text> {
 }
 
 pub fn average_order(table: Table<Text>) -> AverageOrder<Text> { table.order_by_average() }
+
+pub fn final_order(table: Table<Text>, tie_breakers: [TieBreaker<Text>]) -> FinalOrder<Text> {
+  table.final_order(tie_breakers)
+}
+
+pub fn passed_over(order: FinalOrder<Text>, index: Int) -> List<PassedOver<Text>> {
+  order.passed_over(index)
+}
 
 pub fn head_to_head(table: Table<Text>, a: Text, b: Text) -> HeadToHead<Text> {
   table.head_to_head(a, b)

@@ -55,3 +55,23 @@ proof fn tier_is_moved(
   permutation_partition(before, item => tier.has(item), item => not tier.has(item))
   prove is_permutation(tier + after, before)
 }
+
+pub proof fn tiers_are_placed(rounds: [Round], strengths: [List<Int>], marks: [List<Int>]) {
+  require are_rounds(rounds, strengths, marks)
+  claim rounds.map(round => round.tier).flat_map(tier => tier) == placed(rounds)
+  claim every round in rounds {
+    round.tier.size > 0
+      and is_ascending(round.tier)
+      and every item in round.tier { 0 <= item < marks.size }
+  }
+
+  prove every round in rounds { round.is_fair(marks) }
+
+  tiers_join(rounds)
+}
+
+proof fn tiers_join(rounds: [Round]) {
+  claim rounds.map(round => round.tier).flat_map(tier => tier) == placed(rounds)
+
+  if rounds.size > 0 { tiers_join(rounds[..rounds.size - 1]) }
+}

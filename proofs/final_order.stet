@@ -1,0 +1,191 @@
+// Lemmas for the claims in final_order.stet.
+part of consensus
+
+proof fn tiers_are_apart<Item: Key + Copy + Owned>(tiers: [List<Item>]) {
+  require rankings.has_no_repeat(rankings.flattened(tiers))
+  claim every j in 0..tiers.size {
+    every i in 0..j {
+      every item in tiers[i] { not tiers[j].has(item) }
+    }
+  }
+}
+
+proof fn places_follow_tiers<Item: Key + Copy + Owned>(
+  places: Map<Item, Size>,
+  tiers: [List<Item>],
+  a: Item,
+  b: Item,
+) {
+  require rankings.are_places_of(places, tiers), every _, place in places { place <= places.size }
+  claim ((places.get(a) else (places.size + 1)) < (places.get(b) else (places.size + 1)))
+    == lists_above(tiers, a, b)
+
+  if tiers.find_where(tier => tier.has(a)) is some(i) {
+    if tiers.find_where(tier => tier.has(b)) is some(j) { prove (places[a] < places[b]) == (i < j) }
+  }
+}
+
+proof fn points_are_listed<Item: Key + Copy + Owned>(order: PointsOrder<Item>) {
+  require order.is_by_points()
+  claim rankings.has_no_repeat(rankings.flattened(order.tiers))
+  claim every a, points in order.points {
+    every b, other_points in order.points {
+      lists_above(order.tiers, a, b) == (points > other_points)
+    }
+  }
+
+  permutation_distinct(rankings.flattened(order.tiers), order.points.keys(), item => item)
+  prove every a, _ in order.points {
+    any tier in order.tiers { tier.has(a) }
+  }
+}
+
+proof fn averages_are_listed<Item: Key + Copy + Owned>(order: AverageOrder<Item>, items: [Item]) {
+  require order.is_by_average(),
+    is_permutation(rankings.flattened(order.tiers), items),
+    rankings.has_no_repeat(items)
+  claim rankings.has_no_repeat(rankings.flattened(order.tiers))
+  claim every a in items {
+    every b in items { lists_above(order.tiers, a, b) == order.is_higher(a, b) }
+  }
+
+  permutation_distinct(rankings.flattened(order.tiers), items, item => item)
+  prove every a in items {
+    any tier in order.tiers { tier.has(a) }
+  }
+}
+
+// A final order is its rounds, with names for numbers.
+spec fn is_named<Item: Key + Copy + Owned>(order: FinalOrder<Item>, marks: [List<Int>]) -> Bool {
+  marks.size == order.items.size
+    and order.majority.strengths.size == order.items.size
+    and rankings.has_no_repeat(order.items)
+    and tie_breaking.are_rounds(order.rounds, order.majority.strengths, marks)
+    and order.tiers.size == order.rounds.size
+    and (every index, tier in order.tiers {
+      tier.size == order.rounds[index].tier.size
+        and every at, number in order.rounds[index].tier { order.items.get(number) == tier[at] }
+    })
+    and every a in 0..order.items.size {
+      every b in 0..order.items.size {
+        order.majority.is_ahead(order.items[a], order.items[b])
+          == chains.is_ahead(order.majority.strengths, a, b)
+      }
+    }
+}
+
+proof fn contenders_are_named<Item: Key + Copy + Owned>(
+  order: FinalOrder<Item>,
+  marks: [List<Int>],
+) {
+  require is_named(order, marks)
+  claim order.has_right_contenders()
+
+  prove every index, tier in order.tiers {
+    every number, item in order.items { tier.has(item) == order.rounds[index].tier.has(number) }
+  }
+
+  prove every index in 0..order.tiers.size {
+    every number, item in order.items {
+      order.is_placed(item, index) == tie_breaking.placed(order.rounds[..index]).has(number)
+    }
+  }
+
+  prove every index in 0..order.tiers.size {
+    every number, item in order.items {
+      order.contends(item, index) == order.rounds[index].has_contender(number)
+    }
+  }
+
+  prove every index, round in order.rounds {
+    every each in round.passed_over {
+      0 <= each.0 < order.items.size and order.drops(index, order.items[each.0], each.1)
+    }
+  }
+}
+
+proof fn chains_are_followed<Item: Key + Copy + Owned>(order: FinalOrder<Item>) {
+  require order.has_right_contenders(), rankings.has_no_repeat(order.items)
+  require is_permutation(rankings.flattened(order.tiers), order.items)
+  claim order.follows_chains()
+
+  permutation_distinct(rankings.flattened(order.tiers), order.items, item => item)
+  tiers_are_apart(order.tiers)
+  prove every index, tier in order.tiers {
+    every item in tier { order.items.has(item) and order.contends(item, index) }
+  }
+}
+
+proof fn leader_is_first<Item: Key + Copy + Owned>(order: FinalOrder<Item>, winner: Item) {
+  require order.follows_chains(), rankings.has_no_repeat(order.items), order.items.has(winner)
+  require is_permutation(rankings.flattened(order.tiers), order.items),
+    every tier in order.tiers { tier.size > 0 }
+  require every other in order.items { other == winner or order.majority.is_ahead(winner, other) }
+  claim order.tiers.size > 0 and order.tiers[0] == [winner]
+
+  permutation_distinct(rankings.flattened(order.tiers), order.items, item => item)
+  prove any tier in order.tiers { tier.has(winner) }
+  prove every item in order.tiers[0] { order.items.has(item) and item == winner }
+  prove rankings.flattened(order.tiers) == order.tiers[0] + rankings.flattened(order.tiers[1..])
+  prove order.tiers[0].size < 2
+    or rankings.flattened(order.tiers)[0] != rankings.flattened(order.tiers)[1]
+}
+
+proof fn marks_settle<Item: Key + Ordered + Copy + Owned>(
+  order: FinalOrder<Item>,
+  table: Table<Item>,
+  marks: [List<Int>],
+  tie_breakers: [TieBreaker<Item>],
+) {
+  require is_named(order, marks), table.are_marks(marks, order.items, tie_breakers)
+  claim order.is_settled_by(table, order.items, tie_breakers)
+
+  prove every round in order.rounds { round.is_fair(marks) }
+  prove every round in order.rounds {
+    every a in round.tier {
+      every b in round.tier {
+        table.is_level_by(order.items, tie_breakers, order.items[a], order.items[b])
+      }
+    }
+  }
+
+  prove every round in order.rounds {
+    every a in round.tier {
+      every each in round.passed_over {
+        0 <= each.0 < order.items.size
+          and each.1 < tie_breakers.size
+          and table.is_level_by(
+            order.items,
+            tie_breakers[..each.1],
+            order.items[a],
+            order.items[each.0],
+          )
+          and table.does_better(
+            order.items,
+            tie_breakers[each.1],
+            order.items[a],
+            order.items[each.0],
+          )
+      }
+    }
+  }
+}
+
+proof fn majority_leader_is_ahead<Item: Key + Copy + Owned>(
+  order: MajorityOrder<Item>,
+  items: [Item],
+  winner: Item,
+) {
+  require order.tiers.size > 0,
+    order.tiers[0] == [winner],
+    is_permutation(rankings.flattened(order.tiers), items)
+  require every j in 1..order.tiers.size {
+    every other in order.tiers[j] { order.is_ahead(winner, other) }
+  }
+
+  claim every other in items { other == winner or order.is_ahead(winner, other) }
+
+  prove every other in items {
+    any tier in order.tiers { tier.has(other) }
+  }
+}
