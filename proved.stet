@@ -2,7 +2,7 @@
 import ./chains
 import ./consensus {
   AverageOrder, FinalOrder, HeadToHead, MajorityOrder, Omitted, PassedOver, PointsOrder, Ranking,
-  SavedTable, Table, TieBreaker,
+  SavedTable, Shortlist, Table, TieBreaker,
 }
 import ./ranking { flattened, has_no_repeat, is_level }
 import ./tally { Tally, same_tallies, share }
@@ -198,6 +198,47 @@ pub fn majority_order(table: Table<Text>) -> MajorityOrder<Text> {
   ]
 
   table.order_by_majority()
+}
+
+// What a shortlist must never do, whatever the tie-breakers are.
+pub fn shortlist(
+  table: Table<Text>,
+  tie_breakers: [TieBreaker<Text>],
+  seats: Int,
+) -> (FinalOrder<Text>, Shortlist<Text>) {
+  require seats >= 0
+
+  // Nobody is seated while one from the same or an earlier tier is left out.
+  claim if succeeds {
+    every j in 0..result.0.tiers.size {
+      every i in 0..=j {
+        every early in result.0.tiers[i] {
+          every late in result.0.tiers[j] { result.1.seats(early) or not result.1.seats(late) }
+        }
+      }
+    }
+  }
+
+  // A safe item is never left out. The standings don't depend on the tie-breakers.
+  claim if succeeds {
+    every each in table.order_by_majority().standings {
+      each.worst_place > seats or result.1.seats(each.item)
+    }
+  }
+
+  order = table.final_order(tie_breakers)
+  shortlist = order.shortlist(seats)
+  spec all = table.items()
+  proof consensus.whole_tiers_are_seated(order, shortlist, all, seats)
+  prove every each in order.majority.standings {
+    each.worst_place > seats or shortlist.seats(each.item)
+  } by {
+    prove order.majority.standings.map(it => it.item).has(each.item)
+    prove all.has(each.item)
+    consensus.safe_is_seated(order, shortlist, all, seats, each.item)
+  }
+
+  (order, shortlist)
 }
 
 // Generic code is proved for the types that it's used with, so these use it with Text.

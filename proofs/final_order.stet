@@ -1,4 +1,4 @@
-// Lemmas for the claims in final_order.stet.
+// Lemmas for the claims on final orders and shortlists.
 part of consensus
 
 proof fn tiers_are_apart<Item: Key + Copy + Owned>(tiers: [List<Item>]) {
@@ -187,5 +187,73 @@ proof fn majority_leader_is_ahead<Item: Key + Copy + Owned>(
 
   prove every other in items {
     any tier in order.tiers { tier.has(other) }
+  }
+}
+
+internal proof fn whole_tiers_are_seated<Item: Key + Copy + Owned>(
+  order: FinalOrder<Item>,
+  shortlist: Shortlist<Item>,
+  items: [Item],
+  seats: Int,
+) {
+  require is_permutation(rankings.flattened(order.tiers), items), rankings.has_no_repeat(items)
+  require any count in 0..=order.tiers.size { shortlist.stops_after(order.tiers, count, seats) }
+  claim every j in 0..order.tiers.size {
+    every i in 0..=j {
+      every early in order.tiers[i] {
+        every late in order.tiers[j] { shortlist.seats(early) or not shortlist.seats(late) }
+      }
+    }
+  }
+
+  permutation_distinct(rankings.flattened(order.tiers), items, item => item)
+  tiers_are_apart(order.tiers)
+  if range_list(0, order.tiers.size + 1)
+        .first_where(count => shortlist.stops_after(order.tiers, count, seats))
+      is some(count) {
+    prove every item: Item {
+      shortlist.seats(item) == shortlist.seated.map(seat => seat.item).has(item)
+    }
+
+    prove every index, tier in order.tiers {
+      every item in tier { shortlist.seats(item) == (index < count) }
+    }
+  }
+}
+
+// An item isn't ahead of any in its own tier or an earlier one, so its worst place has room for
+// all of those.
+internal proof fn safe_is_seated<Item: Key + Copy + Owned>(
+  order: FinalOrder<Item>,
+  shortlist: Shortlist<Item>,
+  items: [Item],
+  seats: Int,
+  item: Item,
+) {
+  require is_permutation(rankings.flattened(order.tiers), items),
+    order.follows_chains(),
+    items.has(item)
+  require any count in 0..=order.tiers.size { shortlist.stops_after(order.tiers, count, seats) }
+  claim if items.size - items.count(other => order.majority.is_ahead(item, other)) <= seats {
+    shortlist.seats(item)
+  }
+
+  prove any tier in order.tiers { tier.has(item) }
+
+  if order.tiers.find_where(tier => tier.has(item)) is some(index)
+      and range_list(0, order.tiers.size + 1)
+          .first_where(count => shortlist.stops_after(order.tiers, count, seats))
+        is some(count) {
+    if index < count {
+      prove shortlist.seated.map(seat => seat.item).has(item)
+    } else {
+      early = rankings.flattened(order.tiers[..count + 1])
+      late = rankings.flattened(order.tiers[count + 1..])
+      prove rankings.flattened(order.tiers) == early + late
+      prove early.size > seats
+      prove every other in early { not order.majority.is_ahead(item, other) }
+      prove early.count(other => order.majority.is_ahead(item, other)) == 0
+      prove items.count(other => order.majority.is_ahead(item, other)) <= late.size
+    }
   }
 }
