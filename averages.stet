@@ -30,10 +30,6 @@ pub fn Table.order_by_average(self) -> AverageOrder<Item> {
   comparisons = @comparisons()
   averages = items.map(item => Fraction.average(points[item], comparisons[item]))
   order = AverageOrder { tiers: named(fractions.tiers(averages), items), points, comparisons }
-  prove every a in 0..items.size {
-    averages[a].numerator == share(order.comparisons[items[a]] > 0, order.points[items[a]])
-      and averages[a].denominator == max(order.comparisons[items[a]], 1)
-  }
 
   prove every a in 0..items.size {
     every b in 0..items.size {
@@ -82,7 +78,6 @@ fn pair_totals<Item: Key + Ordered + Copy + Owned>(
   claim every item in items { result.get(item) == tally.pair_total(item) }
 
   var totals = Map.of(items, item => (item, i128(0)))
-  prove every item in items { totals.get(item) == 0 }
   count_pairs(edit totals, tally.above)
   count_pairs(edit totals, tally.level)
   totals

@@ -68,7 +68,6 @@ pub fn Table.final_order(self, tie_breakers: [TieBreaker<Item>]) -> FinalOrder<I
   }
 
   proof tie_breaking.tiers_are_placed(order.rounds, order.majority.strengths, marks)
-  prove is_named(order, marks)
   proof contenders_are_named(order, marks)
   proof chains_are_followed(order)
   proof if @is_valid() { marks_settle(order, self, marks, tie_breakers) }

@@ -51,7 +51,6 @@ pub fn tiers(fractions: [Fraction]) -> List<List<Int>> {
 
     var end = start + 1
     while end < order.size and not fractions[order[start]].exceeds(fractions[order[end]]) {
-      invariant start < end <= order.size
       invariant every at in start..end {
         not fractions[order[start]].is_greater(fractions[order[at]])
       }

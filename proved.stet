@@ -234,7 +234,6 @@ pub fn shortlist(
     each.worst_place > seats or shortlist.seats(each.item)
   } by {
     prove order.majority.standings.map(it => it.item).has(each.item)
-    prove all.has(each.item)
     consensus.safe_is_seated(order, shortlist, all, seats, each.item)
   }
 

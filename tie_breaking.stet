@@ -53,7 +53,6 @@ fn stop_waiting(edit waiting_for: [Int], unplaced: [Int], tier: [Int], strengths
   }
 
   for done, item in unplaced {
-    invariant every at in 0..done { 0 <= unplaced[at] < waiting_for.size }
     invariant if is_ascending(unplaced) {
       every other in 0..waiting_for.size {
         waiting_for[other]

@@ -34,7 +34,6 @@ proof fn points_are_listed<Item: Key + Copy + Owned>(order: PointsOrder<Item>) {
     }
   }
 
-  permutation_distinct(rankings.flattened(order.tiers), order.points.keys(), item => item)
   prove every a, _ in order.points {
     any tier in order.tiers { tier.has(a) }
   }
@@ -49,7 +48,6 @@ proof fn averages_are_listed<Item: Key + Copy + Owned>(order: AverageOrder<Item>
     every b in items { lists_above(order.tiers, a, b) == order.is_higher(a, b) }
   }
 
-  permutation_distinct(rankings.flattened(order.tiers), items, item => item)
   prove every a in items {
     any tier in order.tiers { tier.has(a) }
   }
@@ -104,16 +102,11 @@ proof fn contenders_are_named<Item: Key + Copy + Owned>(
   }
 }
 
+// An item contends for its own tier, so all that are ahead of it were placed earlier.
 proof fn chains_are_followed<Item: Key + Copy + Owned>(order: FinalOrder<Item>) {
   require order.has_right_contenders(), rankings.has_no_repeat(order.items)
   require is_permutation(rankings.flattened(order.tiers), order.items)
   claim order.follows_chains()
-
-  permutation_distinct(rankings.flattened(order.tiers), order.items, item => item)
-  tiers_are_apart(order.tiers)
-  prove every index, tier in order.tiers {
-    every item in tier { order.items.has(item) and order.contends(item, index) }
-  }
 }
 
 proof fn leader_is_first<Item: Key + Copy + Owned>(order: FinalOrder<Item>, winner: Item) {
@@ -123,8 +116,6 @@ proof fn leader_is_first<Item: Key + Copy + Owned>(order: FinalOrder<Item>, winn
   require every other in order.items { other == winner or order.majority.is_ahead(winner, other) }
   claim order.tiers.size > 0 and order.tiers[0] == [winner]
 
-  permutation_distinct(rankings.flattened(order.tiers), order.items, item => item)
-  prove any tier in order.tiers { tier.has(winner) }
   prove every item in order.tiers[0] { order.items.has(item) and item == winner }
   prove rankings.flattened(order.tiers) == order.tiers[0] + rankings.flattened(order.tiers[1..])
   prove order.tiers[0].size < 2
@@ -184,10 +175,6 @@ proof fn majority_leader_is_ahead<Item: Key + Copy + Owned>(
   }
 
   claim every other in items { other == winner or order.is_ahead(winner, other) }
-
-  prove every other in items {
-    any tier in order.tiers { tier.has(other) }
-  }
 }
 
 internal proof fn whole_tiers_are_seated<Item: Key + Copy + Owned>(
@@ -250,7 +237,6 @@ internal proof fn safe_is_seated<Item: Key + Copy + Owned>(
       early = rankings.flattened(order.tiers[..count + 1])
       late = rankings.flattened(order.tiers[count + 1..])
       prove rankings.flattened(order.tiers) == early + late
-      prove early.size > seats
       prove every other in early { not order.majority.is_ahead(item, other) }
       prove early.count(other => order.majority.is_ahead(item, other)) == 0
       prove items.count(other => order.majority.is_ahead(item, other)) <= late.size

@@ -23,15 +23,11 @@ proof fn round_is_added(
   } by {
     count_range(unplaced, other => chains.is_ahead(strengths, other, item))
   }
-
-  prove every index in 0..=rounds.size { (rounds + [round])[..index] == rounds[..index] }
 }
 
 proof fn is_split(early: [Int], late: [Int], count: Int) {
   require is_permutation(early + late, range_list(0, count))
   claim every item in 0..count { early.has(item) != late.has(item) }
-
-  permutation_distinct(early + late, range_list(0, count), item => item)
 }
 
 proof fn tier_is_moved(
@@ -52,8 +48,6 @@ proof fn tier_is_moved(
   }
 
   same_members_sorted(tier, before.filter(item => tier.has(item)), (a, b) => a < b)
-  permutation_partition(before, item => tier.has(item), item => not tier.has(item))
-  prove is_permutation(tier + after, before)
 }
 
 pub proof fn tiers_are_placed(rounds: [Round], strengths: [List<Int>], marks: [List<Int>]) {
@@ -64,8 +58,6 @@ pub proof fn tiers_are_placed(rounds: [Round], strengths: [List<Int>], marks: [L
       and is_ascending(round.tier)
       and every item in round.tier { 0 <= item < marks.size }
   }
-
-  prove every round in rounds { round.is_fair(marks) }
 
   tiers_join(rounds)
 }
