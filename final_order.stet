@@ -53,7 +53,7 @@ pub fn Table.final_order(self, tie_breakers: [TieBreaker<Item>]) -> FinalOrder<I
 
   // Each tier and those that it passed over are just the contenders for it. Nothing separates the
   // tier's items, and each of the others was dropped by the first tie-breaker that it did worse by.
-  claim if succeeds { result.has_right_contenders() }
+  claim if succeeds { result.items == all and result.has_right_contenders() }
   claim if succeeds and @is_valid() { result.is_settled_by(self, all, tie_breakers) }
 
   items = @items()

@@ -44,6 +44,7 @@ pub fn rounds(strengths: [List<Int>], marks: [List<Int>]) -> List<Round> {
   rounds
 }
 
+// A tier has been placed, so the items that are left no longer wait for it.
 fn stop_waiting(edit waiting_for: [Int], unplaced: [Int], tier: [Int], strengths: [List<Int>]) {
   claim if is_ascending(unplaced) {
     every item in unplaced {
