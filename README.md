@@ -93,15 +93,19 @@ A table grows with the pairs that have been named together, and not with the num
 | 10,000 of 5 | 1,000 | 25 ms | 3 ms | 0.5 s | 0.2 s | 0.4 ms |
 | 10 of 1,000 | 3,000 | 1 s | 0.1 s | 14 s | 3 to 5 s | 0.5 s |
 
-The last peaks at 700 MB. For n items, the majority order's time grows as n³, and the other reports' at most as n². Withdrawing a list checks it against every item in the table, so with 100,000 items a list of 10 takes 0.1 s to withdraw, though only 20 µs to add. It also checks the pairs of often-named items that it omits, so a short list takes longer in a table of long ones: 0.15 s for a list of 5 among lists of 1,000.
+The last peaks at 700 MB. For n items, the majority order's time grows as n³, and the other reports' at most as n².
+
+The order by average takes about twice as long as the order by points, and 0.3 s on 100,000 items. A final order finds the majority order, and then takes time in proportion to n² for each tie-breaker. With four on 3,000 items, that adds 0.1 to 0.3 s. If you want both orders, use the final order's `majority`.
+
+Withdrawing a list checks it against every item in the table, so with 100,000 items a list of 10 takes 0.1 s to withdraw, though only 20 µs to add. It also checks the pairs of often-named items that it omits, so a short list takes longer in a table of long ones: 0.15 s for a list of 5 among lists of 1,000.
 
 ## What's proved
-The proofs are for tables of `Text`, and for calls that return. The same code runs for other types, and most tests use `Int`. The laws about several calls are in proved.stet, and the lemmas are in proofs/.
+The proofs are for tables of `Text`, and for calls that return, and they take the claims of Stet's own libraries as given. The same code runs for other types, and most tests use `Int`. The laws about several calls are in proved.stet, and the lemmas are in proofs/.
 
 Your release doesn't have to prove any of this again. If a claim of your own relies on it, note that many of the package's start with `if @is_valid()`. That's proved of a new table, of one that's read, and after each change.
 
 **Lists and tables**
-- `Ranking.of` and `Ranking.with_ties` accept just the lists that repeat no item and whose weight isn't negative. The ranking has the items, places, weight and treatment of omitted items that you gave.
+- `Ranking.of` and `Ranking.with_ties` accept just the lists that repeat no item and whose weight isn't negative. The ranking has the items, places, weight and treatment of omitted items that you gave. Its places are always between 1 and its number of items.
 - Adding or withdrawing a list changes each pair's wins and ties, and each item's places, by exactly what the list says, times its weight. That includes the items that it omits, and those that the table hasn't met. Merging adds up all of two tables' counts.
 - A table has just the items that are named by some weight, and `items` gives each once, in ascending order.
 - Tables come out `==` however lists are ordered, split up and merged, as long as the total weight fits.
@@ -112,17 +116,27 @@ Your release doesn't have to prove any of this again. If a claim of your own rel
 **Orders**
 - An item that beats every other head to head is alone in the first tier of the majority order.
 - The majority order has each item exactly once, and its strengths are those of the strongest chains. Each item is ahead of all those in later tiers.
+- It's well formed: it has a strength for every pair, and each item's number is in range.
 - Its tiers are as small as they can be: none is empty, and any way of splitting one would part two items that the chains don't separate.
 - An item's best and worst place in `standings` leave room for just the items that are ahead of it and behind it.
 - Both orders by points have each item exactly once, with most points first, and tie just the items whose points are equal. The points are exactly the wins less the defeats, or what the scale pays for the item's places.
+- The order by average has each item exactly once, with the highest first, and ties just the items whose averages are exactly equal. Its points are the wins less the defeats, and its comparisons are the wins, losses and ties.
+
+**Final orders and shortlists**
+- `final_order` fails just when a casting list repeats an item. Otherwise it has each item exactly once, and each tier has some, in ascending order.
+- No tie-breaker overrules the majorities. An item that the chains put ahead of another is in an earlier tier, and one that beats every other is first, alone.
+- A tier and those that it passed over are exactly the contenders for it. No tie-breaker separates the tier's items, and each of the others is listed with the first tie-breaker that separates it from them, by which it does worse. So names decide nothing.
+- A shortlist seats just the whole tiers that fit from the top, in order, and reports the next as tied just when seats remain. It never seats more items than it has seats, or an item while leaving out one from the same or an earlier tier.
+- A seat is marked safe just when its item's worst place is within the seats, and such an item is seated whatever the tie-breakers are.
 
 The proofs don't say that a table's counts could have come from real lists, if it was read from a file or a list that was never added was withdrawn from it.
 
 ## What's only tested
-- Circles, disagreements, rarely compared pairs, and the order of the items within a tier. These are compared with a plain model that keeps every list, on six items. Circles and the majority order are also tested on up to 90.
+- Circles, disagreements, rarely compared pairs, the order of the items within a tier of the other orders, and that `passed_over` lists each item once, in ascending order. These are compared with a plain model that keeps every list, on six items. Circles and the majority order are also tested on up to 90.
+- That a final order of 3,000 items takes little longer than the majority order.
 - That a saved table is accepted and reads back the same, that equal tables are saved alike, and that one with a wrong place or count of defeats is refused.
 - That a program which imports the package can be released, with seven types of item.
 - Just which lists that were never added `withdraw` refuses, and the index that `Repeated` reports.
 
 ## What's checked at run time
-Indexes and sums that aren't proved safe are checked as the code runs, as are the range of a ranking's places and the shape of a majority order, so a slip there would panic, and not give a wrong answer.
+Indexes and sums that aren't proved safe are checked as the code runs, as is that each tier of a final order has a contender, so a slip there would panic, and not give a wrong answer. The range of a ranking's places and the shape of a majority order are still checked too, but those checks are proved never to fail.
