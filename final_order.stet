@@ -32,7 +32,6 @@ pub data PassedOver<Item> { item: Item, tie_breaker: Size }
 pub fn Table.final_order(self, tie_breakers: [TieBreaker<Item>]) -> FinalOrder<Item>
     fails Repeated {
   claim fails == any tie_breaker in tie_breakers { has_repeat(tie_breaker) }
-  claim if succeeds { identical(result.majority, @order_by_majority()) }
 
   // Each item appears once, and each tier has some, in ascending order.
   spec all = @items()

@@ -200,6 +200,14 @@ pub fn majority_order(table: Table<Text>) -> MajorityOrder<Text> {
   table.order_by_majority()
 }
 
+// The claims on a final order are about its `majority`, and this says that it's the table's. As a
+// claim on the method, it would stop a user from proving their own claims on code that calls that.
+pub fn final_order(table: Table<Text>, tie_breakers: [TieBreaker<Text>]) -> FinalOrder<Text> {
+  claim if succeeds { identical(result.majority, table.order_by_majority()) }
+
+  table.final_order(tie_breakers)
+}
+
 // What a shortlist must never do, whatever the tie-breakers are.
 pub fn shortlist(
   table: Table<Text>,
@@ -226,7 +234,7 @@ pub fn shortlist(
     }
   }
 
-  order = table.final_order(tie_breakers)
+  order = final_order(table, tie_breakers)
   shortlist = order.shortlist(seats)
   spec all = table.items()
   proof consensus.whole_tiers_are_seated(order, shortlist, all, seats)
@@ -248,10 +256,6 @@ pub fn scale_order(table: Table<Text>, scale: [Int]) -> PointsOrder<Text> {
 }
 
 pub fn average_order(table: Table<Text>) -> AverageOrder<Text> { table.order_by_average() }
-
-pub fn final_order(table: Table<Text>, tie_breakers: [TieBreaker<Text>]) -> FinalOrder<Text> {
-  table.final_order(tie_breakers)
-}
 
 pub fn passed_over(order: FinalOrder<Text>, index: Int) -> List<PassedOver<Text>> {
   order.passed_over(index)
