@@ -102,7 +102,7 @@ Withdrawing a list checks it against every item in the table, so with 100,000 it
 ## What's proved
 The proofs are for tables of `Text`, and for calls that return, and they take the claims of Stet's own libraries as given. The same code runs for other types, and most tests use `Int`. The laws about several calls are in proved.stet, and the lemmas are in proofs/.
 
-Your release doesn't have to prove any of this again. If a claim of your own relies on it, note that many of the package's start with `if @is_valid()`. That's proved of a new table, of one that's read, and after each change.
+Your release doesn't have to prove any of this again. If a claim of your own relies on it, note that many of the package's start with `if @is_valid()`. That's proved of a new table, of one that's read, and after each change. If a function that has claims of your own asks for a final order, its first proof can take a minute, since Stet tries the package's claims for your type of item.
 
 **Lists and tables**
 - `Ranking.of` and `Ranking.with_ties` accept just the lists that repeat no item and whose weight isn't negative. The ranking has the items, places, weight and treatment of omitted items that you gave. Its places are always between 1 and its number of items.
