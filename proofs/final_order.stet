@@ -116,7 +116,6 @@ proof fn leader_is_first<Item: Key + Copy + Owned>(order: FinalOrder<Item>, winn
   require every other in order.items { other == winner or order.majority.is_ahead(winner, other) }
   claim order.tiers.size > 0 and order.tiers[0] == [winner]
 
-  prove every item in order.tiers[0] { order.items.has(item) and item == winner }
   prove rankings.flattened(order.tiers) == order.tiers[0] + rankings.flattened(order.tiers[1..])
   prove order.tiers[0].size < 2
     or rankings.flattened(order.tiers)[0] != rankings.flattened(order.tiers)[1]

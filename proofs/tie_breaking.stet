@@ -58,12 +58,4 @@ pub proof fn tiers_are_placed(rounds: [Round], strengths: [List<Int>], marks: [L
       and is_ascending(round.tier)
       and every item in round.tier { 0 <= item < marks.size }
   }
-
-  tiers_join(rounds)
-}
-
-proof fn tiers_join(rounds: [Round]) {
-  claim rounds.map(round => round.tier).flat_map(tier => tier) == placed(rounds)
-
-  if rounds.size > 0 { tiers_join(rounds[..rounds.size - 1]) }
 }
