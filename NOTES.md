@@ -1,19 +1,24 @@
 # Notes
 
 ## Open questions
-None.
+- **Should two names be joined if one list names both?** The ticket lets any two items become one,
+  but under one name that list would repeat an item, so there's no table that I'd have had (rule 13).
+  Adding up the two names' counts would count the list twice (rules 1 and 7), and the table can't
+  drop one mention, since it doesn't keep its lists. So that rename is refused. To get past it,
+  withdraw those lists, rename, and add them again with the item named once.
 
 ## Rules that must always hold
 1. Every list counts for exactly its weight, and its omitted items count as I said they should, even
    those that the table only meets later.
 2. Tables merge exactly: I get the same table however I split up, order and merge my lists.
-3. Withdrawing a list that I added undoes it completely.
+3. Withdrawing a list that I added undoes it completely. If I've renamed one of its items since, I
+   withdraw it with the new name.
 4. An item that beats every other head to head comes first, alone, in the majority order.
 5. In the majority order and the orders by points and by average, items that the method can't
    separate are reported as tied, a tier is no wider than that needs, and no item is lost or repeated.
 6. A change that's refused leaves my table as it was.
 7. A pair's wins, losses and ties are never negative, and never add up to more than the table's
-   weight, whatever I withdraw or read from a file.
+   weight, whatever I withdraw, rename or read from a file.
 8. No item has a place beyond the table's last, so its places account for every list that placed it.
 9. I can release a program that uses the package, whatever its items are. I only have to prove the
    package's claims where my own rely on them.
@@ -23,6 +28,8 @@ None.
     tie-breakers separate them, and an item's name never wins it a place or a seat.
 12. A shortlist never seats more items than it has seats, or seats an item while leaving out one from
     the same or an earlier tier.
+13. Once an item is renamed, my table is the one that I'd have had if the lists had used the new name
+    from the start.
 
 ## Other rules
 - Besides wins and places, the table keeps how often each pair was tied, and how often each item was
@@ -53,8 +60,13 @@ None.
 - For a pair that an order ties, the dissent is the smaller side. Items that the order leaves out
   aren't in its disagreements.
 - Reports never depend on the order in which lists arrived, and equal tables are saved alike.
-- A withdrawal or a saved table is refused if any count, stored or implied, would be negative, or if
-  an item would have a place beyond the number of items that lists of that kind (`:last` or
-  `:unjudged`) name.
+- A rename to a name that the table has makes the two one item, unless some list names both, even as
+  a tie. Lists that were withdrawn, or have a weight of 0, don't count.
+- A rename is refused if the table lacks the old name, even if the new name is the same. Otherwise,
+  giving an item the name that it has changes nothing.
+- The table doesn't remember an old name. In a later list or a merged table, it's another item.
+- A withdrawal, a rename or a saved table is refused if any count, stored or implied, would be
+  negative, or if an item would have a place beyond the number of items that lists of that kind
+  (`:last` or `:unjudged`) name.
 - A saved table is also refused if an item's places don't match its defeats: a list puts an item one
   place lower for each item that it names above it.
