@@ -46,6 +46,22 @@ pub NotInTable is Shown {
   }
 }
 
+// No ranking in the table names the item that was to be renamed.
+pub data NoSuchItem {}
+
+pub NoSuchItem is Shown {
+  fn text(self) -> Text { "the table doesn't have the item that was to be renamed" }
+}
+
+// Some ranking names both the old name and the new. As one item, they'd make it count twice.
+pub data NamedTogether {}
+
+pub NamedTogether is Shown {
+  fn text(self) -> Text {
+    "two items can't become one while a ranking in the table names both"
+  }
+}
+
 pub fn Table.new() -> Table<Item> {
   claim result.is_valid() and result.weight() == 0
   claim every item: Item {
@@ -113,6 +129,19 @@ pub fn Table.merge(edit self, other: Table<Item>) fails TooHeavy {
   if other.weight() > Int.max_value() - @weight() { fail TooHeavy {} }
   @last.merge(other.last)
   @unjudged.merge(other.unjudged)
+}
+
+// Makes the table what it would be if its rankings had used the new name from the start. If it
+// already has that name, the two become one item. The old name is forgotten.
+pub fn Table.rename(edit self, old_name: Item, new_name: Item) fails NoSuchItem | NamedTogether {
+  if not @has(old_name) { fail NoSuchItem {} }
+  if old_name == new_name { return }
+  if @last.together(old_name, new_name) > 0 or @unjudged.together(old_name, new_name) > 0 {
+    fail NamedTogether {}
+  }
+
+  @last.rename(old_name, new_name)
+  @unjudged.rename(old_name, new_name)
 }
 
 // The total weight of the table's rankings.

@@ -37,6 +37,11 @@ pub fn Counts.merge(edit self, other: Counts<K>) {
   for key, count in other.nonzero { @add(key, count) }
 }
 
+// Adds one key's count to another's, and leaves it with none.
+pub fn Counts.move(edit self, from: K, to: K) {
+  if @nonzero.swap_remove(from) is some(count) { @add(to, count) }
+}
+
 pub spec fn Counts.is_sparse(self) -> Bool {
   every _, count in @nonzero { count != 0 }
 }
@@ -96,6 +101,22 @@ pub fn Grid.merge(edit self, other: Grid<A, B>) {
     row.merge(other_row)
     if row.nonzero.is_empty() { @rows.swap_remove(a) }
   }
+}
+
+// Adds one pair's count to another's, and leaves it with none.
+pub fn Grid.move(edit self, from: (A, B), to: (A, B)) {
+  count = @get(from.0, from.1)
+  if count == 0 { return }
+  @add(from.0, from.1, -count)
+  @add(to.0, to.1, count)
+}
+
+// Does the same for all of a row.
+pub fn Grid.move_row(edit self, from: A, to: A) {
+  moved = @rows.swap_remove(from) else return
+  edit row = @rows.get_or_insert(to, Counts.new())
+  row.merge(moved)
+  if row.nonzero.is_empty() { @rows.swap_remove(to) }
 }
 
 // The counts that aren't zero, in no particular order.

@@ -32,7 +32,7 @@ pub fn Tally.tied(self, a: Item, b: Item) -> Int {
 pub fn Tally.lead(self, a: Item, b: Item) -> Int { @above.get(a, b) - @above.get(b, a) }
 
 // The weight that names both of two different items.
-fn Tally.together(self, a: Item, b: Item) -> Int {
+pub fn Tally.together(self, a: Item, b: Item) -> Int {
   @above.get(a, b) + @above.get(b, a) + @tied(a, b)
 }
 
@@ -252,6 +252,22 @@ pub fn Tally.merge(edit self, other: Tally<Item>) {
   // Both tallies' items are here, so there's room for every place.
   proof fewer_keys((old self).named.nonzero, @named.nonzero)
   proof fewer_keys(other.named.nonzero, @named.nonzero)
+}
+
+// Gives all of one item's counts to another. No ranking may name both.
+pub fn Tally.rename(edit self, from: Item, to: Item) {
+  for other, _ in @named.nonzero {
+    @above.move((other, from), (other, to))
+    @level.move(lesser_first(other, from), lesser_first(other, to))
+  }
+
+  @above.move_row(from, to)
+  @placed.move_row(from, to)
+  @named.move(from, to)
+}
+
+fn lesser_first<Item: Ordered + Copy + Owned>(a: Item, b: Item) -> (Item, Item) {
+  if a < b { (a, b) } else { (b, a) }
 }
 
 // A tally as it's written out. Each item is given as its index in a list that's saved beside this.

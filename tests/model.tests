@@ -18,6 +18,15 @@ pub fn Ballot.tiers(self) -> List<List<Int>> {
 
 pub fn Ballot.ranking(self) -> Ranking<Int> { Ranking.with_ties(@tiers(), @omitted, @weight) }
 
+// The ballot as it would have been with the new name, or none if it would then repeat an item.
+pub fn Ballot.renamed(self, old_name: Int, new_name: Int) -> Ballot? {
+  if old_name == new_name or @grades[old_name] == 0 { return self }
+  if @grades[new_name] > 0 { return none }
+  var grades = @grades
+  grades.swap(old_name, new_name)
+  Ballot { ..self, grades }
+}
+
 pub fn table_of(ballots: [Ballot]) -> Table<Int> {
   var table = Table<Int>.new()
   for ballot in ballots { table.add(ballot.ranking()) }

@@ -1,0 +1,161 @@
+import bytes
+import consensus { NamedTogether, NoSuchItem, NotInTable, Omitted, Ranking, Table }
+import json
+import ./model { Ballot, table_of }
+import ./notation { table_from, tiers }
+
+test "a code becomes a name" {
+  var table = table_from(:unjudged, [("K7 > Assam", 2), ("Assam > Ceylon", 1)])
+  table.rename("K7", "Darjeeling")
+  expect table.items() == ["Assam", "Ceylon", "Darjeeling"]
+  expect table.order_by_majority().tiers == tiers("Darjeeling > Assam > Ceylon")
+
+  expected = table_from(:unjudged, [("Darjeeling > Assam", 2), ("Assam > Ceylon", 1)])
+  expect table == expected
+  expect json.encode(table) == json.encode(expected)
+  expect bytes.encode(table) == bytes.encode(expected)
+}
+
+fn two_spellings() -> Table<Text> {
+  table_from(:last, [
+    ("tea > coffee", 3),
+    ("Tea > coffee", 3),
+    ("coffee > tea", 2),
+    ("coffee > Tea", 2),
+  ])
+}
+
+test "two spellings become one item, and the last place moves up" {
+  var table = two_spellings()
+  expect table.order_by_majority().tiers == tiers("coffee > Tea = tea")
+
+  table.rename("Tea", "tea")
+  expect table.order_by_majority().tiers == tiers("tea > coffee")
+  expect table.wins("tea", "coffee") == 6 and table.wins("coffee", "tea") == 4
+  expect table.places("tea") == [6, 4]
+  expect table.weight() == 10
+}
+
+test "an earlier list is withdrawn with the new name in it" {
+  var table = two_spellings()
+  table.rename("Tea", "tea")
+  expect table.withdraw(Ranking.of(["Tea", "coffee"], :last, weight: 3)) fails NotInTable {}
+  table.withdraw(Ranking.of(["tea", "coffee"], :last, weight: 6))
+  expect table == table_from(:last, [("coffee > tea", 4)])
+}
+
+test "in a later list or a merged table, the old name is another item" {
+  var table = two_spellings()
+  table.rename("Tea", "tea")
+  if each(false, true) {
+    table.merge(table_from(:last, [("Tea", 1)]))
+  } else {
+    table.add(Ranking.of(["Tea"], :last))
+  }
+
+  expect table.items().size == 3
+  expect table.order_by_majority().tiers == tiers("tea > coffee > Tea")
+  expect table.wins("tea", "Tea") == 10 and table.wins("Tea", "tea") == 1
+}
+
+test "two names may come from different kinds of list" {
+  var table = table_from(:last, [("a > b", 1), ("c", 2)])
+  table.add(Ranking.with_ties(tiers("x = b > a"), :unjudged, weight: 3))
+  table.rename("x", "c")
+
+  expect table.wins("c", "a") == 5 and table.wins("a", "c") == 1
+  expect table.wins("c", "b") == 2 and table.wins("b", "c") == 1 and table.ties("c", "b") == 3
+  expect table.places("a") == [1, 0, 5]
+  expect table.places("b") == [3, 1, 2]
+  expect table.places("c") == [5, 0, 1]
+}
+
+test "two names can be swapped at the largest weight" {
+  var table = table_from(:last, [("a > b > c", Int.max_value())])
+  table.rename("a", "t")
+  table.rename("b", "a")
+  table.rename("t", "b")
+  expect table == table_from(:last, [("b > a > c", Int.max_value())])
+}
+
+test "two names can be joined at the largest weight" {
+  omitted = each(Omitted.all)
+  var table = table_from(omitted, [("a = b > d", Int.max_value() - 1), ("c = b > d", 1)])
+  table.rename("a", "c")
+  expect table == table_from(omitted, [("c = b > d", Int.max_value())])
+}
+
+test "an item's own name changes nothing, and a name that the table lacks is refused" {
+  before = table_from(:unjudged, [("a > b", 1)])
+  var table = copy before, empty = Table<Text>.new()
+  table.rename("a", "a")
+  expect table == before
+
+  new_name = each("a", "z")
+  expect table.rename("z", new_name) fails NoSuchItem {}
+  expect table == before
+  expect empty.rename("z", new_name) fails NoSuchItem {}
+  expect empty == Table<Text>.new()
+}
+
+test "two names can't be joined until the list that has both is withdrawn" {
+  both = Ranking<Text>.with_ties(tiers(each("a > b > c", "b > c > a", "a = b")), each(Omitted.all))
+  var table = table_from(:last, [("a > c", 1)])
+  table.add(Ranking.of(["c", "a"], :unjudged))
+  table.add(both)
+  before = table
+  expect table.rename("a", "b") fails NamedTogether {}
+  expect table == before
+
+  table.withdraw(both)
+  expect table.rename("a", "b") succeeds
+}
+
+type Name = Int where 0 <= it <= 5
+type Step = add(Ballot) | withdraw(u8) | rename(Name, Name)
+
+test "through any adds, withdrawals and renames, a table is that of its lists' latest names" (
+  steps: List<Step>,
+) {
+  var table = Table<Int>.new(), kept = List<Ballot>()
+  for step in steps {
+    match step {
+      :add(ballot) => {
+        table.add(ballot.ranking())
+        if ballot.weight > 0 { kept.push(ballot) }
+      }
+      :withdraw(pick) => if not kept.is_empty() {
+        table.withdraw(kept.remove(Int(pick) % kept.size).ranking())
+      }
+      :rename(old_name, new_name) => {
+        renamed = kept.filter_map(ballot => ballot.renamed(old_name, new_name))
+        if not model.items(kept).has(old_name) {
+          expect table.rename(old_name, new_name) fails NoSuchItem {}
+        } else if renamed.size < kept.size {
+          expect table.rename(old_name, new_name) fails NamedTogether {}
+        } else {
+          table.rename(old_name, new_name)
+          kept = renamed
+        }
+      }
+    }
+
+    expect table == table_of(kept)
+  }
+}
+
+// Most generated lists have both names, which makes a join rare in the test above.
+test "any two names that no list has together can be joined" (ballots: List<Ballot>) {
+  for old_name in model.all_items {
+    for new_name in model.all_items {
+      apart = ballots.filter(ballot => ballot.renamed(old_name, new_name) is not none)
+      var table = table_of(apart)
+      if not table.has(old_name) { continue }
+      table.rename(old_name, new_name)
+
+      expected = table_of(apart.filter_map(ballot => ballot.renamed(old_name, new_name)))
+      expect table == expected
+      expect json.encode(table) == json.encode(expected)
+    }
+  }
+}
