@@ -62,6 +62,16 @@ pub NamedTogether is Shown {
   }
 }
 
+// As one item, the two would have counts that no rankings could give. That only happens if a
+// ranking that was never added has been withdrawn, or a saved table was damaged.
+pub data ImpossibleCounts {}
+
+pub ImpossibleCounts is Shown {
+  fn text(self) -> Text {
+    "two items can't become one, since the table's counts would contradict each other"
+  }
+}
+
 pub fn Table.new() -> Table<Item> {
   claim result.is_valid() and result.weight() == 0
   claim every item: Item {
@@ -133,11 +143,16 @@ pub fn Table.merge(edit self, other: Table<Item>) fails TooHeavy {
 
 // Makes the table what it would be if its rankings had used the new name from the start. If it
 // already has that name, the two become one item. The old name is forgotten.
-pub fn Table.rename(edit self, old_name: Item, new_name: Item) fails NoSuchItem | NamedTogether {
+pub fn Table.rename(edit self, old_name: Item, new_name: Item)
+    fails NoSuchItem | NamedTogether | ImpossibleCounts {
   if not @has(old_name) { fail NoSuchItem {} }
   if old_name == new_name { return }
   if @last.together(old_name, new_name) > 0 or @unjudged.together(old_name, new_name) > 0 {
     fail NamedTogether {}
+  }
+
+  if not @last.can_join(old_name, new_name) or not @unjudged.can_join(old_name, new_name) {
+    fail ImpossibleCounts {}
   }
 
   @last.rename(old_name, new_name)

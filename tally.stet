@@ -254,6 +254,24 @@ pub fn Tally.merge(edit self, other: Tally<Item>) {
   proof fewer_keys(other.named.nonzero, @named.nonzero)
 }
 
+// Whether making one item of two that are never named together would leave no count negative, and
+// no place beyond the last. That's always so if the counts came from real rankings.
+pub fn Tally.can_join(self, a: Item, b: Item) -> Bool {
+  if @named.get(a) == 0 or @named.get(b) == 0 { return true }
+
+  omitting_both = @omitting(a) - @named.get(b)
+  for other, _ in @named.nonzero {
+    // There will be one place fewer.
+    if @placed.get(other, @named.nonzero.size) > 0 { return false }
+    if other == a or other == b { continue }
+
+    named_without_either = @named_without(other, a) - @together(other, b)
+    if not (0 <= named_without_either <= omitting_both) { return false }
+  }
+
+  true
+}
+
 // Gives all of one item's counts to another. No ranking may name both.
 pub fn Tally.rename(edit self, from: Item, to: Item) {
   for other, _ in @named.nonzero {

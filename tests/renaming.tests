@@ -1,5 +1,7 @@
 import bytes
-import consensus { NamedTogether, NoSuchItem, NotInTable, Omitted, Ranking, Table }
+import consensus {
+  ImpossibleCounts, NamedTogether, NoSuchItem, NotInTable, Omitted, Ranking, Table,
+}
 import json
 import ./model { Ballot, table_of }
 import ./notation { table_from, tiers }
@@ -109,6 +111,37 @@ test "two names can't be joined until the list that has both is withdrawn" {
 
   table.withdraw(both)
   expect table.rename("a", "b") succeeds
+}
+
+test "after a wrong withdrawal, a join is refused if a pair would outweigh the table" {
+  omitted = each(Omitted.all)
+  var table = table_from(omitted, [("a", 1), ("b", 1), ("c", 1)])
+
+  // This leaves three items that were never named together, and the weight for only two lists.
+  table.withdraw(Ranking.of([], omitted))
+  before = table
+  expect table.rename("a", "b") fails ImpossibleCounts {}
+  expect table == before
+}
+
+test "a saved table's items can't be joined if that would leave impossible counts" {
+  counts = each(
+    // Just one list names c, but it's tied with a in one, and with b in another.
+    `{"weight":9,"placed":[[0,1,1],[1,1,1],[2,1,1]],"above":[],"level":[[0,2,1],[1,2,1]]}`,
+    // The two items that would be left have no third place for c.
+    `{"weight":9,"placed":[[0,1,1],[1,1,1],[2,1,1],[2,3,1]],"above":[[0,2,1],[1,2,1]],"level":[]}`,
+  )
+
+  sound = `{"weight":1,"placed":[[0,1,1]],"above":[],"level":[]}`
+  (last, unjudged) = each((counts, sound), (sound, counts))
+  before = json.decode<Table<Text>>(
+    `{"items":["a","b","c"],"last":` + last + `,"unjudged":` + unjudged + "}"
+  )
+
+  var table = copy before
+  expect table.rename("a", "b") fails ImpossibleCounts {}
+  expect table == before
+  expect table.rename("a", "z") succeeds
 }
 
 type Name = Int where 0 <= it <= 5

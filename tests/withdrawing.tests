@@ -1,4 +1,4 @@
-import consensus { NotInTable, Omitted, Ranking, Table }
+import consensus { ImpossibleCounts, NotInTable, Omitted, Ranking, Table }
 import json
 import random
 import ./model { Ballot, table_of }
@@ -204,6 +204,43 @@ test "of all lists of four items, just those that would leave impossible counts 
       expect table.withdraw(stranger.ranking(omitted)) fails NotInTable {}
     }
   }
+}
+
+test "whatever was withdrawn, just the joins that would leave impossible counts are refused" (
+  seed: u32,
+  omitted: Omitted,
+) {
+  var rng = random.new(seed), table = Table<Int>.new(), entries = List<Entry>()
+  for step in 0..60 {
+    // No list names both 0 and 1. Those after the first few are withdrawn, if they fit.
+    var grades = [0; 4]
+    for _ in 0..rng.below(4) { grades[rng.below(4)] = 1 + rng.below(4) }
+    if grades[0] > 0 { grades[1] = 0 }
+    entry = Entry { grades, times: 1 }
+    if step < 8 {
+      table.add(entry.ranking(omitted))
+      entries.push(entry)
+      continue
+    }
+
+    table.withdraw(entry.ranking(omitted)) catch _ { continue }
+    entries.push(Entry { grades, times: -1 })
+    if not table.has(0) { return }
+
+    var joined = copy table
+    after = entries.map(Entry.joined)
+    if is_possible(after) {
+      expect joined.rename(0, 1) succeeds
+      expect json.decode<Table<Int>>(json.encode(joined)) == joined
+    } else {
+      expect joined.rename(0, 1) fails ImpossibleCounts {}
+      expect joined == table
+    }
+  }
+}
+
+fn Entry.joined(self) -> Entry {
+  Entry { ..self, grades: [0, max(@grades[0], @grades[1]), @grades[2], @grades[3]] }
 }
 
 fn Entry.ranking(self, omitted: Omitted) -> Ranking<Int> {
