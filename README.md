@@ -31,6 +31,7 @@ A list is given best first. Its items can be any values that have `==` and `<` a
 |-|-|
 | `add(ranking)`, `merge(other)` | Count a list, or all of another table. They fail with `TooHeavy` if the total weight wouldn't fit in an Int. |
 | `withdraw(ranking)` | Undoes `add`. It fails with `NotInTable` if that would leave a count negative, or a place beyond the last. |
+| `rename(old_name, new_name)` | Corrects an item's name, or makes it one with another item. See "Correcting a name" for when it fails. |
 | `order_by_majority()` | The Schulze order, by strongest chains of majorities. It has `tiers`, `standings`, `is_ahead(a, b)` and `strength(a, b)`. |
 | `order_by_points()` | `tiers` and `points`, with +1 for each win and -1 for each defeat. On complete lists, that's the Borda order. |
 | `order_by_scale([12, 10, 8])` | The same, with your own points for each place. |
@@ -83,6 +84,32 @@ Tiers are filled from the top:
 `passed_over(index)` lists the contenders that were dropped for `tiers[index]`, each with the position of the tie-breaker that dropped it. Both count from 0. An item may also come later just because it wasn't yet a contender, so an earlier tier needn't be ahead of a later one by the chains.
 
 `shortlist(seats)` takes 0 or more seats, and fills `seated` with whole tiers from the top while they fit. If seats remain and the next tier doesn't fit, it's `tied` for those `open_seats`, and nobody below is seated. Otherwise nothing is tied or open. A seat `is_safe` if its item's worst possible place in the majority order is within the seats, so that no choice of tie-breakers could unseat it.
+
+## Correcting a name
+```stet
+import me/consensus { Ranking, Table }
+
+fn main() {
+  var table = Table<Text>.new()
+  table.add(Ranking.of(["tea", "K7"], :last, weight: 3))
+  table.add(Ranking.of(["Tea", "K7"], :last, weight: 3))
+  table.add(Ranking.of(["K7", "tea"], :last, weight: 4))
+
+  table.rename("K7", "coffee")  // A sample's code becomes its name.
+  table.rename("Tea", "tea")    // Two spellings become one item.
+
+  // This prints "tea beats coffee by 6 to 4".
+  pair = table.head_to_head("tea", "coffee")
+  Console.print("{pair.first} beats {pair.second} by {pair.wins} to {pair.losses}")
+}
+```
+
+After `rename`, the table is the one that you'd have had if the lists had used the new name from the start. So withdraw an earlier list with the new name in it. The old name is forgotten, and is another item if a later list or a merged table uses it. If the table already has the new name, the two become one item, and the last place moves up. That can't be undone. To swap two names, go by way of a third that the table lacks.
+
+A rename that fails changes nothing. It fails with:
+- `NoSuchItem` if the table doesn't have the old name.
+- `NamedTogether` if some list names both items, even as a tie, since it would then name one item twice. Withdraw such lists first, and add them again with the item named once.
+- `ImpossibleCounts` if joining the two would leave a count negative, or a place beyond the last. That only happens if you withdrew a list that you never added, or read a damaged table.
 
 ## Size
 A table grows with the pairs that have been named together, and not with the number of lists. These times are from bench/main.stet, on one core, with text items.

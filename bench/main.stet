@@ -52,6 +52,13 @@ fn run(item_count: Size, list_count: Size, list_size: Size, omitted: Omitted) {
   time("disagreements", () => table.disagreements(tiers, limit: 10).size)
   time("rarely_compared", () => table.rarely_compared(2, limit: 10).size)
 
+  time("rename all twice", () => {
+    items = table.items()
+    for item in items { table.rename(item, "code for {item}") }
+    for item in items { table.rename("code for {item}", item) }
+    items.size
+  })
+
   time("withdraw", () => {
     for number in 0..list_count { table.withdraw(lists[number % lists.size]) }
     table.weight()

@@ -26,6 +26,10 @@ fn is_usable<Item: Key + Ordered + Copy + Owned + Json + Bytes<Anywhere>>(a: Ite
   table.merge(json.decode<Table<Item>>(json.encode(table)))
   table.withdraw(Ranking<Item>.of([a, b], :last))
 
+  var renamed = Table<Item>.new()
+  renamed.add(Ranking<Item>.of([a], :last))
+  renamed.rename(a, b)
+
   order = table.order_by_majority()
   final = table.final_order([:points, :average, :scale([1]), :casting([[b], [a]])])
   order.tiers == [[a], [b]]
@@ -37,6 +41,7 @@ fn is_usable<Item: Key + Ordered + Copy + Owned + Json + Bytes<Anywhere>>(a: Ite
     and final.passed_over(0).is_empty()
     and final.shortlist(1).seated.map(seat => (seat.item, seat.is_safe)) == [(a, true)]
     and table.places(b) == [2, 3]
+    and renamed.items() == [b]
     and table.circles().is_empty()
     and table.disagreements([[b], [a]]) == [table.head_to_head(b, a)]
     and table.rarely_compared(6).size == 1

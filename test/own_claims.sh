@@ -19,6 +19,7 @@ fn report_lines<Item: Key + Ordered + Copy + Owned>(items: [Item]) -> Int {
   var table = Table<Item>.new()
   table.add(Ranking<Item>.of(items, :last, weight: 2))
   table.withdraw(Ranking<Item>.of(items, :last))
+  table.rename(items[0], items[items.size - 1])
   shortlist = table.final_order([:average, :casting([items])]).shortlist(1)
   1 + table.items().size + shortlist.seated.size
 }

@@ -24,3 +24,5 @@ cocoa = coffee"
 try_example 2 "Bancha, safe: true
 Assam and Ceylon tie for 1
 Ceylon passed over Assam by tie-breaker 1"
+
+try_example 3 "tea beats coffee by 6 to 4"
