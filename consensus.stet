@@ -145,6 +145,25 @@ pub fn Table.merge(edit self, other: Table<Item>) fails TooHeavy {
 // already has that name, the two become one item. The old name is forgotten.
 pub fn Table.rename(edit self, old_name: Item, new_name: Item)
     fails NoSuchItem | NamedTogether | ImpossibleCounts {
+  spec before = old self
+  claim (fails NoSuchItem) == not before.has(old_name)
+  claim if before.has(old_name) and old_name == new_name { succeeds }
+  claim if fails or old_name == new_name { identical(self, before) }
+  claim if before.is_valid() and before.has(old_name) and old_name != new_name {
+    (fails NamedTogether) == (before.naming_both(old_name, new_name) > 0)
+  }
+
+  claim if before.is_valid() and before.has(old_name) and not before.has(new_name) { succeeds }
+  claim if succeeds and before.is_valid() and old_name != new_name {
+    @is_renamed(before, old_name, new_name) and @weight() == before.weight()
+  }
+
+  claim if succeeds and before.is_valid() {
+    every item: Item {
+      @has(item) == (item == new_name or (before.has(item) and item != old_name))
+    }
+  }
+
   if not @has(old_name) { fail NoSuchItem {} }
   if old_name == new_name { return }
   if @last.together(old_name, new_name) > 0 or @unjudged.together(old_name, new_name) > 0 {
@@ -271,6 +290,11 @@ pub spec fn Table.naming(self, item: Item) -> Int {
   @last.named.get(item) + @unjudged.named.get(item)
 }
 
+// The weight of the rankings that name both of two different items.
+pub spec fn Table.naming_both(self, a: Item, b: Item) -> Int {
+  @last.naming_both(a, b) + @unjudged.naming_both(a, b)
+}
+
 // The weight of the rankings that name an item in this place.
 pub spec fn Table.put_in(self, item: Item, place: Size) -> Int {
   @last.placed.get(item, place) + @unjudged.placed.get(item, place)
@@ -322,4 +346,9 @@ pub spec fn Table.is_sum(self, left: Table<Item>, right: Table<Item>) -> Bool {
           and @ties(a, b) == left.ties(a, b) + right.ties(a, b)
       }
     }
+}
+
+// This table has the counts of `before`, with all that they say of `from` said of `to`.
+pub spec fn Table.is_renamed(self, before: Table<Item>, from: Item, to: Item) -> Bool {
+  @last.is_renamed(before.last, from, to) and @unjudged.is_renamed(before.unjudged, from, to)
 }

@@ -39,6 +39,12 @@ pub fn Counts.merge(edit self, other: Counts<K>) {
 
 // Adds one key's count to another's, and leaves it with none.
 pub fn Counts.move(edit self, from: K, to: K) {
+  claim every k: K {
+    @get(k)
+      == (if k == from { 0 } else { (old self).get(k) })
+        + if k == to { (old self).get(from) } else { 0 }
+  }
+
   if @nonzero.swap_remove(from) is some(count) { @add(to, count) }
 }
 
@@ -105,6 +111,14 @@ pub fn Grid.merge(edit self, other: Grid<A, B>) {
 
 // Adds one pair's count to another's, and leaves it with none.
 pub fn Grid.move(edit self, from: (A, B), to: (A, B)) {
+  claim every x: A {
+    every y: B {
+      @get(x, y)
+        == (if x == from.0 and y == from.1 { 0 } else { (old self).get(x, y) })
+          + if x == to.0 and y == to.1 { (old self).get(from.0, from.1) } else { 0 }
+    }
+  }
+
   count = @get(from.0, from.1)
   if count == 0 { return }
   @add(from.0, from.1, -count)
@@ -113,6 +127,20 @@ pub fn Grid.move(edit self, from: (A, B), to: (A, B)) {
 
 // Does the same for all of a row.
 pub fn Grid.move_row(edit self, from: A, to: A) {
+  claim every x: A {
+    every y: B {
+      @get(x, y)
+        == (if x == from { 0 } else { (old self).get(x, y) })
+          + if x == to { (old self).get(from, y) } else { 0 }
+    }
+  }
+
+  claim every x: A {
+    @row_total(x)
+      == (if x == from { 0 } else { (old self).row_total(x) })
+        + if x == to { (old self).row_total(from) } else { 0 }
+  }
+
   moved = @rows.swap_remove(from) else return
   edit row = @rows.get_or_insert(to, Counts.new())
   row.merge(moved)

@@ -267,6 +267,10 @@ pub fn head_to_head(table: Table<Text>, a: Text, b: Text) -> HeadToHead<Text> {
 
 pub fn places(table: Table<Text>, item: Text) -> List<Int>? { table.places(item) }
 
+pub fn rename(edit table: Table<Text>, old_name: Text, new_name: Text) {
+  table.rename(old_name, new_name)
+}
+
 // `json` and `bytes` both read a table by this call.
 pub fn read_table(take saved: SavedTable<Text>) -> Table<Text>? {
   claim if result is some(table) { table.is_valid() }

@@ -257,6 +257,8 @@ pub fn Tally.merge(edit self, other: Tally<Item>) {
 // Whether making one item of two that are never named together would leave no count negative, and
 // no place beyond the last. That's always so if the counts came from real rankings.
 pub fn Tally.can_join(self, a: Item, b: Item) -> Bool {
+  claim if @is_valid() and @are_apart(a, b) { result == @could_join(a, b) }
+
   if @named.get(a) == 0 or @named.get(b) == 0 { return true }
 
   omitting_both = @omitting(a) - @named.get(b)
@@ -274,7 +276,37 @@ pub fn Tally.can_join(self, a: Item, b: Item) -> Bool {
 
 // Gives all of one item's counts to another. No ranking may name both.
 pub fn Tally.rename(edit self, from: Item, to: Item) {
+  spec before = old self
+  spec applies = before.is_valid() and before.are_apart(from, to)
+  claim if applies { @is_renamed(before, from, to) }
+  claim if applies and before.could_join(from, to) { @is_valid() }
+
   for other, _ in @named.nonzero {
+    invariant if applies { @above.is_sparse() and @level.is_sparse() }
+    invariant if applies {
+      every x: Item {
+        every y: Item {
+          @above.get(x, y)
+            == before.above.get(x, y)
+              + share(y == to and not _rest.has(x), before.above.get(x, from))
+              - share(y == from and not _rest.has(x), before.above.get(x, from))
+        }
+      }
+    }
+
+    invariant if applies {
+      every x: Item {
+        every y: Item {
+          @level.get(x, y)
+            == before.level.get(x, y)
+              + share(x < y and y == to and not _rest.has(x), before.tied(x, from))
+              + share(x < y and x == to and not _rest.has(y), before.tied(y, from))
+              - share(y == from and not _rest.has(x), before.level.get(x, y))
+              - share(x == from and not _rest.has(y), before.level.get(x, y))
+        }
+      }
+    }
+
     @above.move((other, from), (other, to))
     @level.move(lesser_first(other, from), lesser_first(other, to))
   }
@@ -282,6 +314,7 @@ pub fn Tally.rename(edit self, from: Item, to: Item) {
   @above.move_row(from, to)
   @placed.move_row(from, to)
   @named.move(from, to)
+  proof if applies and before.could_join(from, to) { renamed_is_valid(self, before, from, to) }
 }
 
 fn lesser_first<Item: Ordered + Copy + Owned>(a: Item, b: Item) -> (Item, Item) {
@@ -480,6 +513,55 @@ pub spec fn Tally.is_sum(self, left: Tally<Item>, right: Tally<Item>) -> Bool {
           and @level.get(a, b) == left.level.get(a, b) + right.level.get(a, b)
       }
     }
+}
+
+// Two different items, which no ranking names together.
+pub spec fn Tally.are_apart(self, a: Item, b: Item) -> Bool { a != b and @naming_both(a, b) == 0 }
+
+// This is `before`, with all that it says of `from` said of `to`.
+pub spec fn Tally.is_renamed(self, before: Tally<Item>, from: Item, to: Item) -> Bool {
+  @weight == before.weight
+    and (every a: Item {
+      @named.get(a)
+        == share(a != from, before.named.get(a) + share(a == to, before.named.get(from)))
+    })
+    and (every a: Item {
+      every place: Size {
+        @placed.get(a, place)
+          == share(a != from, before.placed.get(a, place))
+            + share(a == to, before.placed.get(from, place))
+      }
+    })
+    and (every a: Item {
+      every b: Item {
+        @above.get(a, b) == share(
+          a != from and b != from,
+          before.above.get(a, b)
+            + share(a == to, before.above.get(from, b))
+            + share(b == to, before.above.get(a, from)),
+        )
+      }
+    })
+    and every a: Item {
+      every b: Item {
+        @level.get(a, b) == share(
+          a < b and a != from and b != from,
+          before.level.get(a, b)
+            + share(a == to, before.tied(from, b))
+            + share(b == to, before.tied(a, from)),
+        )
+      }
+    }
+}
+
+pub spec fn Tally.could_join(self, a: Item, b: Item) -> Bool {
+  opaque
+  @named.get(a) == 0 or @named.get(b) == 0 or every other, _ in @named.nonzero {
+    @placed.get(other, @named.nonzero.size) == 0
+      and (other == a
+        or other == b
+        or 0 <= @naming_only(other, a) - @naming_both(other, b) <= @omitting_both(a, b))
+  }
 }
 
 pub spec fn Tally.could_hold(self, places: Map<Item, Size>, weight: Int) -> Bool {

@@ -48,6 +48,87 @@ pub proof fn omitted_pairs_are_kept<Item: Key + Ordered + Copy + Owned>(
   }
 }
 
+// A rename leaves one item fewer if it joins two, and otherwise as many.
+proof fn counts_renamed_items<Item: Key + Ordered + Copy + Owned>(
+  after: Counts<Item>,
+  before: Counts<Item>,
+  from: Item,
+  to: Item,
+) {
+  require from != to, before.is_sparse(), after.is_sparse()
+  require every a: Item {
+    before.get(a) >= 0
+      and after.get(a) == share(a != from, before.get(a) + share(a == to, before.get(from)))
+  }
+
+  claim after.nonzero.size
+    == before.nonzero.size - share(before.get(from) > 0 and before.get(to) > 0, 1)
+
+  if before.get(from) > 0 and before.get(to) > 0 {
+    pigeonhole(after.nonzero.keys() + [from], key => key, before.nonzero.keys())
+    pigeonhole(before.nonzero.keys(), key => key, after.nonzero.keys() + [from])
+  } else if before.get(from) > 0 {
+    pigeonhole(after.nonzero.keys() + [from], key => key, before.nonzero.keys() + [to])
+    pigeonhole(before.nonzero.keys() + [to], key => key, after.nonzero.keys() + [from])
+  } else {
+    counts.fewer_keys(after.nonzero, before.nonzero)
+    counts.fewer_keys(before.nonzero, after.nonzero)
+  }
+}
+
+proof fn renamed_is_valid<Item: Key + Ordered + Copy + Owned>(
+  after: Tally<Item>,
+  before: Tally<Item>,
+  from: Item,
+  to: Item,
+) {
+  require before.is_valid(), before.are_apart(from, to), before.could_join(from, to)
+  require after.is_sparse(), after.is_renamed(before, from, to)
+  require every a: Item { after.placed.row_total(a) == after.named.get(a) }
+  claim after.is_valid()
+
+  renamed_pairs(after, before, from, to)
+  counts_renamed_items(after.named, before.named, from, to)
+  prove every a: Item {
+    every b: Item { after.naming_both(a, b) <= after.named.get(a) }
+  } by {
+    cases a == to
+    cases b == to
+  }
+
+  prove every a: Item {
+    every b: Item { a == b or after.omitting_both(a, b) >= 0 }
+  } by {
+    cases a == to
+    cases b == to
+  }
+
+  prove every a: Item {
+    every place: Size {
+      place <= after.named.nonzero.size or after.placed.get(a, place) == 0
+    }
+  }
+
+  prove after.is_in_range()
+}
+
+proof fn renamed_pairs<Item: Key + Ordered + Copy + Owned>(
+  after: Tally<Item>,
+  before: Tally<Item>,
+  from: Item,
+  to: Item,
+) {
+  require before.is_in_range(), before.are_apart(from, to), after.is_renamed(before, from, to)
+  claim every a: Item {
+    every b: Item {
+      after.naming_both(a, b)
+        == share(a != from and b != from, before.naming_both(a, b))
+          + share(a == to and b != from, before.naming_both(from, b))
+          + share(b == to and a != from, before.naming_both(a, from))
+    }
+  }
+}
+
 pub proof fn Tally.places_add_up(self, item: Item, last_place: Size) {
   require @is_valid(), last_place >= @named.nonzero.size
   claim range_list(0, last_place).sum(index => @placed.get(item, index + 1)) == @named.get(item)
