@@ -177,6 +177,100 @@ pub fn withdrawing_undoes_adding(table: Table<Text>, ranking: Ranking<Text>) -> 
   changed == table
 }
 
+// Each pair is a ranking as it was given, and as it would have been with the new name. `later` is
+// any table that equals that of the given ones, however it was added, merged, withdrawn or renamed.
+pub fn renaming_corrects_the_lists(
+  pairs: [(Ranking<Text>, Ranking<Text>)],
+  later: Table<Text>,
+  old_name: Text,
+  new_name: Text,
+) -> Bool {
+  proved require later.is_valid() and old_name != new_name
+  proved require every pair in pairs { is_corrected(pair.0, pair.1, old_name, new_name) }
+  claim if pairs.sum(pair => pair.0.weight) <= Int.max_value() { succeeds and result }
+
+  (given, corrected) = tables_of(pairs, old_name, new_name)
+  if later != given or not later.has(old_name) { return true }
+  proof equal_rename_alike(later.last, given.last, corrected.last, old_name, new_name)
+  proof equal_rename_alike(later.unjudged, given.unjudged, corrected.unjudged, old_name, new_name)
+  renames_to(later, corrected, old_name, new_name)
+}
+
+fn tables_of(
+  pairs: [(Ranking<Text>, Ranking<Text>)],
+  old_name: Text,
+  new_name: Text,
+) -> (Table<Text>, Table<Text>) {
+  proved require old_name != new_name
+  proved require every pair in pairs { is_corrected(pair.0, pair.1, old_name, new_name) }
+  claim if pairs.sum(pair => pair.0.weight) <= Int.max_value() { succeeds }
+  claim if succeeds {
+    result.0.is_valid()
+      and result.1.is_valid()
+      and result.0.last.are_apart(old_name, new_name)
+      and result.0.unjudged.are_apart(old_name, new_name)
+      and result.1.is_renamed(result.0, old_name, new_name)
+  }
+
+  var given = Table<Text>.new(), corrected = Table<Text>.new()
+  for done, pair in pairs {
+    invariant given.is_valid() and corrected.is_valid()
+    invariant given.weight() == pairs[..done].sum(each => each.0.weight)
+    invariant given.last.are_apart(old_name, new_name)
+    invariant given.unjudged.are_apart(old_name, new_name)
+    invariant corrected.is_renamed(given, old_name, new_name)
+
+    spec given_before = given
+    spec corrected_before = corrected
+    given.add(pair.0)
+    corrected.add(pair.1)
+    proof adding_keeps_renamed(
+      given_before.last, corrected_before.last, given.last, corrected.last, pair.0, pair.1,
+      old_name, new_name,
+    )
+    proof adding_keeps_renamed(
+      given_before.unjudged, corrected_before.unjudged, given.unjudged, corrected.unjudged, pair.0,
+      pair.1, old_name, new_name,
+    )
+  }
+
+  (given, corrected)
+}
+
+fn renames_to(table: Table<Text>, corrected: Table<Text>, old_name: Text, new_name: Text) -> Bool {
+  proved require table.is_valid() and corrected.is_valid() and table.has(old_name)
+  proved require table.last.are_apart(old_name, new_name)
+  proved require table.unjudged.are_apart(old_name, new_name)
+  proved require corrected.is_renamed(table, old_name, new_name)
+  claim succeeds and result
+
+  var renamed = copy table
+  proof tally.renamed_could_join(corrected.last, table.last, old_name, new_name)
+  proof tally.renamed_could_join(corrected.unjudged, table.unjudged, old_name, new_name)
+  renamed.rename(old_name, new_name)
+  proof same_tables(renamed, corrected)
+  renamed == corrected
+}
+
+// The second ranking is the first with the new name in the old one's place. The first can't have
+// both names, or the second would repeat an item.
+pub spec fn is_corrected(
+  given: Ranking<Text>,
+  corrected: Ranking<Text>,
+  old_name: Text,
+  new_name: Text,
+) -> Bool {
+  corrected.weight == given.weight
+    and corrected.omitted == given.omitted
+    and not (given.places.has(old_name) and given.places.has(new_name))
+    and not corrected.places.has(old_name)
+    and corrected.places.get(new_name)
+      == given.places.get(if given.places.has(old_name) { old_name } else { new_name })
+    and every item: Text {
+      item == old_name or item == new_name or corrected.places.get(item) == given.places.get(item)
+    }
+}
+
 // Many claims are about these calls, and would say nothing if one of them overflowed.
 pub fn counts_fit(table: Table<Text>, a: Text, b: Text) -> [Int; 4] {
   proved require table.is_valid()
@@ -266,10 +360,6 @@ pub fn head_to_head(table: Table<Text>, a: Text, b: Text) -> HeadToHead<Text> {
 }
 
 pub fn places(table: Table<Text>, item: Text) -> List<Int>? { table.places(item) }
-
-pub fn rename(edit table: Table<Text>, old_name: Text, new_name: Text) {
-  table.rename(old_name, new_name)
-}
 
 // `json` and `bytes` both read a table by this call.
 pub fn read_table(take saved: SavedTable<Text>) -> Table<Text>? {
@@ -374,4 +464,29 @@ proof fn added_is_held(after: Counted, before: Counted, ranking: Ranking<Text>) 
     tally.counts_items_left(after, before, ranking.places, ranking.weight)
     tally.omitted_pairs_are_kept(after, before, ranking.places, ranking.weight)
   }
+}
+
+proof fn adding_keeps_renamed(
+  before: Counted,
+  renamed_before: Counted,
+  after: Counted,
+  renamed_after: Counted,
+  given: Ranking<Text>,
+  corrected: Ranking<Text>,
+  from: Text,
+  to: Text,
+) {
+  require before.are_apart(from, to), renamed_before.is_renamed(before, from, to)
+  require is_corrected(given, corrected, from, to)
+  require (identical(after, before) and identical(renamed_after, renamed_before))
+    or (after.is_plus(before, given.places, given.weight)
+      and renamed_after.is_plus(renamed_before, corrected.places, corrected.weight))
+  claim after.are_apart(from, to) and renamed_after.is_renamed(after, from, to)
+}
+
+proof fn equal_rename_alike(a: Counted, b: Counted, renamed: Counted, from: Text, to: Text) {
+  require a == b, b.are_apart(from, to), renamed.is_renamed(b, from, to)
+  claim a.are_apart(from, to) and renamed.is_renamed(a, from, to)
+
+  equal_tallies(a, b)
 }

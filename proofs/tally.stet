@@ -112,6 +112,29 @@ proof fn renamed_is_valid<Item: Key + Ordered + Copy + Owned>(
   prove after.is_in_range()
 }
 
+// So `can_join` only refuses a rename that would leave an invalid tally.
+pub proof fn renamed_could_join<Item: Key + Ordered + Copy + Owned>(
+  after: Tally<Item>,
+  before: Tally<Item>,
+  from: Item,
+  to: Item,
+) {
+  require before.is_valid(), before.are_apart(from, to)
+  require after.is_valid(), after.is_renamed(before, from, to)
+  claim before.could_join(from, to)
+
+  renamed_pairs(after, before, from, to)
+  counts_renamed_items(after.named, before.named, from, to)
+  prove every other: Item {
+    after.naming_both(other, to) <= after.named.get(other)
+      and (other == to or after.omitting_both(other, to) >= 0)
+  }
+
+  prove if before.named.get(from) > 0 and before.named.get(to) > 0 {
+    every other: Item { after.placed.get(other, before.named.nonzero.size) == 0 }
+  }
+}
+
 proof fn renamed_pairs<Item: Key + Ordered + Copy + Owned>(
   after: Tally<Item>,
   before: Tally<Item>,
