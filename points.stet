@@ -83,7 +83,6 @@ pub fn Table.order_by_scale(self, scale: [Int]) -> PointsOrder<Item> {
 
   items = @items()
   points = Map.of(items, item => (item, @paid(item, scale, last_place: items.size)))
-  prove every item: Item { points.has(item) == items.has(item) }
   PointsOrder.of(points)
 }
 

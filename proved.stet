@@ -192,6 +192,8 @@ pub fn renaming_corrects_the_lists(
   (given, corrected) = tables_of(pairs, old_name, new_name)
   if later != given or not later.has(old_name) { return true }
   proof equal_rename_alike(later.last, given.last, corrected.last, old_name, new_name)
+
+  // The prover can find this half, but a reader would miss it.
   proof equal_rename_alike(later.unjudged, given.unjudged, corrected.unjudged, old_name, new_name)
   renames_to(later, corrected, old_name, new_name)
 }
