@@ -52,10 +52,12 @@ fn run(item_count: Size, list_count: Size, list_size: Size, omitted: Omitted) {
   time("disagreements", () => table.disagreements(tiers, limit: 10).size)
   time("rarely_compared", () => table.rarely_compared(2, limit: 10).size)
 
+  // This renames a copy, so that the withdrawals are timed on the table as it was built.
+  var renamed = copy table
   time("rename all twice", () => {
-    items = table.items()
-    for item in items { table.rename(item, "code for {item}") }
-    for item in items { table.rename("code for {item}", item) }
+    items = renamed.items()
+    for item in items { renamed.rename(item, "code for {item}") }
+    for item in items { renamed.rename("code for {item}", item) }
     items.size
   })
 
