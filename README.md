@@ -126,10 +126,12 @@ The order by average takes about twice as long as the order by points, and 0.3 s
 
 Withdrawing a list checks it against every item in the table, so with 100,000 items a list of 10 takes 0.1 s to withdraw, though only 20 µs to add. It also checks the pairs of often-named items that it omits, so a short list takes longer in a table of long ones: 0.15 s for a list of 5 among lists of 1,000.
 
+A rename also visits every item, whatever the lists are. It takes 1.5 ms in the last table above. With 100,000 items it takes 7 ms, or 25 ms if it joins two.
+
 ## What's proved
 The proofs are for tables of `Text`, and for calls that return, and they take the claims of Stet's own libraries as given. The same code runs for other types, and most tests use `Int`. The laws about several calls are in proved.stet, and the lemmas are in proofs/.
 
-Your release doesn't have to prove any of this again. If a claim of your own relies on it, note that many of the package's start with `if @is_valid()`. That's proved of a new table, of one that's read, and after each change. If a function that has claims of your own asks for a final order, its first proof can take a minute, since Stet tries the package's claims for your type of item.
+Your release doesn't have to prove any of this again. If a claim of your own relies on it, note that many of the package's start with `if @is_valid()`. That's proved of a new table, of one that's read, and after each change. If a function that has claims of your own asks for a final order, its first proof can take a minute or two, since Stet tries the package's claims for your type of item.
 
 **Lists and tables**
 - `Ranking.of` and `Ranking.with_ties` accept just the lists that repeat no item and whose weight isn't negative. The ranking has the items, places, weight and treatment of omitted items that you gave. Its places are always between 1 and its number of items.
@@ -137,8 +139,10 @@ Your release doesn't have to prove any of this again. If a claim of your own rel
 - A table has just the items that are named by some weight, and `items` gives each once, in ascending order.
 - Tables come out `==` however lists are ordered, split up and merged, as long as the total weight fits.
 - Withdrawing a list that was added succeeds, and gives the table that there would have been without it. That holds whatever was added or merged since, if all that was withdrawn meanwhile had been added.
-- An add, a merge or a withdrawal that's refused changes nothing.
-- In every table, whatever was withdrawn from it or read from a file, no count is negative, and a pair's wins, losses and ties add up to no more than the table's weight. An item's `places` add up to the weight that names it or omits it as last, so none is dropped.
+- Renaming an item of a table that was made from lists succeeds if none of them has both names, and gives the table of the same lists with the new name in the old one's place. That holds of any table that's `==` to theirs, however it was made.
+- In any table, a rename gives all of the old name's counts to the new one, removes the old name, and keeps the weight. Giving an item its own name changes nothing, and giving it one that the table lacks always succeeds. `NoSuchItem` means just that the table lacks the old name, and `NamedTogether` just that it has counted some list that names both.
+- An add, a merge, a withdrawal or a rename that's refused changes nothing.
+- In every table, whatever was withdrawn, renamed or read from a file, no count is negative, and a pair's wins, losses and ties add up to no more than the table's weight. An item's `places` add up to the weight that names it or omits it as last, so none is dropped.
 
 **Orders**
 - An item that beats every other head to head is alone in the first tier of the majority order.
@@ -162,8 +166,9 @@ The proofs don't say that a table's counts could have come from real lists, if i
 - Circles, disagreements, rarely compared pairs, the order of the items within a tier of the other orders, and that `passed_over` lists each item once, in ascending order. These are compared with a plain model that keeps every list, on six items. Circles and the majority order are also tested on up to 90.
 - That a final order of 3,000 items takes little longer than the majority order.
 - That a saved table is accepted and reads back the same, that equal tables are saved alike, and that one with a wrong place or count of defeats is refused.
-- That a program which imports the package can be released, with seven types of item.
-- Just which lists that were never added `withdraw` refuses, and the index that `Repeated` reports.
+- That a program which imports the package can be released, with seven types of item. It can also prove its own claims, which slow/own_claims.sh tries with a final order. Run that by hand, since `stet test --scripts` doesn't.
+- That a rename stays quick with 100,000 items.
+- Just which lists that were never added `withdraw` refuses, just which joins then fail with `ImpossibleCounts`, and the index that `Repeated` reports.
 
 ## What's checked at run time
 Indexes and sums that aren't proved safe are checked as the code runs, as is that each tier of a final order has a contender, so a slip there would panic, and not give a wrong answer. The range of a ranking's places and the shape of a majority order are still checked too, but those checks are proved never to fail.
