@@ -46,7 +46,7 @@ Tables can be compared with `==`, and written and read by `json` and `bytes`, so
 
 **Withdraw only what you added.** The table doesn't keep the lists, so it can't always tell. A list that fits the counts is subtracted, and adding it again repairs that. Until then, withdrawing a list that you did add may be refused.
 
-**A saved table has no checksum.** As it's read, its counts are checked against each other, which catches any one wrong place or count of defeats. Other damage may go unnoticed, such as a changed name, weight or count of ties.
+**A saved table has no checksum.** As it's read, its counts are checked against each other, which catches any one wrong place number or count of defeats. Other damage may go unnoticed, and can change the winner, such as a changed name, weight, count of first places or count of ties.
 
 **A tier can be wide.** Two items that the chains can't separate always share a tier, and so does all that's between them. An item that was never compared therefore ties the whole order. `standings` then gives each item's best and worst possible place, and `rarely_compared` shows what to ask about next. `disagreements` counts only the smaller side of a tied pair, so it shows no overruled majority within a tier.
 
@@ -129,34 +129,37 @@ Withdrawing a list checks it against every item in the table, so with 100,000 it
 A rename also visits every item, whatever the lists are. It takes 1.5 ms in the last table above. With 100,000 items it takes 7 ms, or 25 ms if it joins two.
 
 ## What's proved
-The proofs are for tables of `Text`, and for calls that return, and they take the claims of Stet's own libraries as given. The same code runs for other types, and most tests use `Int`. The laws about several calls are in proved.stet, and the lemmas are in proofs/.
+The proofs are for tables of `Text`, and take the claims of Stet's own libraries as given. Most say what a call does if it returns, and don't rule out a panic. The same code runs for other types, and most tests use `Int`. The laws about several calls are in proved.stet, and the lemmas are in proofs/.
 
-Your release doesn't have to prove any of this again. If a claim of your own relies on it, note that many of the package's start with `if @is_valid()`. That's proved of a new table, of one that's read, and after each change. If a function that has claims of your own asks for a final order, its first proof can take a minute or two, since Stet tries the package's claims for your type of item.
+If your program has no claims of its own, its release proves none of this again. If it has some:
+- Many of the package's claims start with `if @is_valid()`, which yours may need to show. It's proved of a new table, of one that's read, and after each change.
+- If a function with a claim of yours asks for a final order, Stet tries the package's claims for your type of item. The first time, that usually takes a minute or two. But it took 11 minutes with a ranged Int, and the release fails with `Char` or array items. REVIEWS.md has both cases.
 
 **Lists and tables**
 - `Ranking.of` and `Ranking.with_ties` accept just the lists that repeat no item and whose weight isn't negative. The ranking has the items, places, weight and treatment of omitted items that you gave. Its places are always between 1 and its number of items.
 - Adding or withdrawing a list changes each pair's wins and ties, and each item's places, by exactly what the list says, times its weight. That includes the items that it omits, and those that the table hasn't met. Merging adds up all of two tables' counts.
-- A table has just the items that are named by some weight, and `items` gives each once, in ascending order.
+- A table has just the items that its lists name, apart from lists with a weight of 0. `items` gives each once, in ascending order.
 - Tables come out `==` however lists are ordered, split up and merged, as long as the total weight fits.
-- Withdrawing a list that was added succeeds, and gives the table that there would have been without it. That holds whatever was added or merged since, if all that was withdrawn meanwhile had been added.
-- Renaming an item of a table that was made from lists succeeds if none of them has both names, and gives the table of the same lists with the new name in the old one's place. That holds of any table that's `==` to theirs, however it was made.
-- In any table, a rename gives all of the old name's counts to the new one, removes the old name, and keeps the weight. Giving an item its own name changes nothing, and giving it one that the table lacks always succeeds. `NoSuchItem` means just that the table lacks the old name, and `NamedTogether` just that it has counted some list that names both.
+- Withdrawing a list that was added succeeds, and gives the table that there would have been without it. That holds whatever was added, merged or withdrawn since, as long as you've never withdrawn a list that wasn't in the table.
+- If none of a table's lists has both names, renaming an item succeeds, and gives the table of the same lists with the new name in the old one's place. That holds even if the table came from merges, withdrawals or other renames.
+- In any table, a rename that succeeds gives all of the old name's counts to the new one, removes the old name, and keeps the table's weight. Giving an item its own name changes nothing, and giving it one that the table lacks always succeeds.
+- A rename fails with `NoSuchItem` just when the table lacks the old name, and with `NamedTogether` just when it has counted a list that names both.
 - An add, a merge, a withdrawal or a rename that's refused changes nothing.
-- In every table, whatever was withdrawn, renamed or read from a file, no count is negative, and a pair's wins, losses and ties add up to no more than the table's weight. An item's `places` add up to the weight that names it or omits it as last, so none is dropped.
+- In every table, whatever was withdrawn, renamed or read from a file, no count is negative, and a pair's wins, losses and ties add up to no more than the table's weight. An item's `places` add up to the total weight of the lists that name it or omit it as last, so none is dropped.
 
 **Orders**
 - An item that beats every other head to head is alone in the first tier of the majority order.
 - The majority order has each item exactly once, and its strengths are those of the strongest chains. Each item is ahead of all those in later tiers.
-- It's well formed: it has a strength for every pair, and each item's number is in range.
+- It has a strength for every pair of items, and asking for one never panics.
 - Its tiers are as small as they can be: none is empty, and any way of splitting one would part two items that the chains don't separate.
-- An item's best and worst place in `standings` leave room for just the items that are ahead of it and behind it.
-- Both orders by points have each item exactly once, with most points first, and tie just the items whose points are equal. The points are exactly the wins less the defeats, or what the scale pays for the item's places.
+- In `standings`, an item's best place is just below all the items that are ahead of it, and its worst is just above all that are behind it.
+- The orders by points and by scale have each item exactly once, with most points first, and tie just the items whose points are equal. The points are exactly the wins less the defeats, or what the scale pays for the item's places.
 - The order by average has each item exactly once, with the highest first, and ties just the items whose averages are exactly equal. Its points are the wins less the defeats, and its comparisons are the wins, losses and ties.
 
 **Final orders and shortlists**
 - `final_order` fails just when a casting list repeats an item. Otherwise it has each item exactly once, and each tier has some, in ascending order.
 - No tie-breaker overrules the majorities. An item that the chains put ahead of another is in an earlier tier, and one that beats every other is first, alone.
-- A tier and those that it passed over are exactly the contenders for it. No tie-breaker separates the tier's items, and each of the others is listed with the first tie-breaker that separates it from them, by which it does worse. So names decide nothing.
+- Each contender for a tier is either in it or listed as passed over, and no other item is. The tier's items are equal by every tie-breaker. A passed-over item does worse than they do by the tie-breaker that's listed with it, and is equal by all the earlier ones. So names decide nothing.
 - A shortlist seats just the whole tiers that fit from the top, in order, and reports the next as tied just when seats remain. It never seats more items than it has seats, or an item while leaving out one from the same or an earlier tier.
 - A seat is marked safe just when its item's worst place is within the seats, and such an item is seated whatever the tie-breakers are.
 
@@ -165,8 +168,8 @@ The proofs don't say that a table's counts could have come from real lists, if i
 ## What's only tested
 - Circles, disagreements, rarely compared pairs, the order of the items within a tier of the other orders, and that `passed_over` lists each item once, in ascending order. These are compared with a plain model that keeps every list, on six items. Circles and the majority order are also tested on up to 90.
 - That a final order of 3,000 items takes little longer than the majority order.
-- That a saved table is accepted and reads back the same, that equal tables are saved alike, and that one with a wrong place or count of defeats is refused.
-- That a program which imports the package can be released, with seven types of item. It can also prove its own claims, which slow/own_claims.sh tries with a final order. Run that by hand, since `stet test --scripts` doesn't.
+- That a saved table is accepted and reads back the same, that equal tables are saved alike, and that one with a wrong place number or count of defeats is refused.
+- That a program which imports the package can be released, with seven types of item. That it can prove its own claims is tested with just `u64` and `Moment` items. slow/own_claims.sh tries that with a final order. Run it by hand, since `stet test --scripts` doesn't.
 - That a rename stays quick with 100,000 items.
 - Just which lists that were never added `withdraw` refuses, just which joins then fail with `ImpossibleCounts`, and the index that `Repeated` reports.
 
