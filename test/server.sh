@@ -1,0 +1,151 @@
+#!/bin/sh
+# Keeps tables in a server's store, which refuses any value that wouldn't read back the same.
+set -eu
+
+package=$PWD
+user=$(mktemp -d)
+trap 'rm -rf "$user"' EXIT
+cd "$user"
+
+stet new . server empty > /dev/null
+stet add "$package" me/consensus > /dev/null
+cat > src/main.stet <<'PROGRAM'
+import error
+import json { Json }
+import me/consensus { Omitted, Ranking, Table }
+import server/auth
+import server/http { Anyone, NoLimit, Request, Response }
+import server/rules
+import server/saved_state { Tx }
+import server/store
+import server/verbs { Verbs }
+import settings
+
+data Survey { votes: Table<Text> = Table.new() }
+
+type State { surveys: store.Table<Int, Survey> = store.Table(), votes: Table<Text> = Table.new() }
+State is store.Tables
+State is saved_state.Stored {
+  fn rules(_before: State, _after: State, edit _tx: Tx) {}
+}
+
+const database = saved_state.Database<State>.new()
+
+data Vote { tiers: List<List<Text>>, omitted: Omitted, weight: Int }
+
+type Change = add(Vote) | withdraw(Vote) | merge(Table<Text>) | rename(Text, Text)
+Change is Json
+
+// Returns false if the table refuses the change.
+fn apply(edit table: Table<Text>, change: Change) -> Bool {
+  {
+    match change {
+      :add(vote) => table.add(Ranking.with_ties(vote.tiers, vote.omitted, vote.weight))
+      :withdraw(vote) => table.withdraw(Ranking.with_ties(vote.tiers, vote.omitted, vote.weight))
+      :merge(other) => table.merge(other)
+      :rename(old_name, new_name) => table.rename(old_name, new_name)
+    }
+  } catch _ { return false }
+
+  true
+}
+
+fn change_field(_: Anyone<NoLimit>, request: Request, change: Change) -> Response {
+  database.write(request, rules.no_caller(), (state, _) => {
+    if not apply(edit state.votes, change) { fail error.conflict(code: "refused") }
+    http.empty(204)
+  })
+}
+
+fn change_row(_: Anyone<NoLimit>, request: Request, change: Change) -> Response {
+  database.write(request, rules.no_caller(), (state, _) => {
+    var survey = state.surveys.get(1) else Survey {}
+    if not apply(edit survey.votes, change) { fail error.conflict(code: "refused") }
+    state.surveys.put(1, survey)
+    http.empty(204)
+  })
+}
+
+fn show_field(_: Anyone, request: Request) -> Response {
+  http.json(200, database.read(request, state => json.encode(state.votes)))
+}
+
+fn show_row(_: Anyone, request: Request) -> Response {
+  survey = database.read(request, state => state.surveys.get(1) else Survey {})
+  http.json(200, json.encode(survey.votes))
+}
+
+fn add_routes(edit router: http.Router<()>) {
+  router.write("POST /field", change_field)
+  router.write("POST /row", change_row)
+  router.read("GET /field", show_field)
+  router.read("GET /row", show_row)
+}
+
+fn main() {
+  port = settings.port("PORT") else 8080
+  with saved_state.Store = database.open() {
+    http.serve(
+      "127.0.0.1",
+      port,
+      http.Config {},
+      auth.no_sign_in,
+      http.coded_errors,
+      add_routes,
+      store: database.upkeep(),
+    )
+  }
+}
+PROGRAM
+
+cat > src/main.tests <<'TESTS'
+import server/scenarios { anonymous, kill, start }
+
+with scenarios
+
+fn post(path: Str, change: Change) -> Int { anonymous().post(path, json.encode(change)).status() }
+
+fn stored(path: Str) -> Table<Text> { json.decode<Table<Text>>(anonymous().get(path).body) }
+
+fn vote(items: [Str], omitted: Omitted, weight: Int = 1) -> Vote {
+  Vote { tiers: items.map(item => List<Text>.filled(1, item)), omitted, weight }
+}
+
+test "every list is stored, whichever item it names first" {
+  path = each("/row", "/field")
+  scenarios.run(main, () => {
+    for _ in 0..60 { expect post(path, :add(vote(["tea", "coffee"], :last))) == 204 }
+    for _ in 0..40 { expect post(path, :add(vote(["coffee", "tea"], :last))) == 204 }
+
+    table = stored(path)
+    expect table.weight() == 100
+    expect table.wins("tea", "coffee") == 60 and table.wins("coffee", "tea") == 40
+    expect table.order_by_majority().tiers == [["tea"], ["coffee"]]
+
+    kill()
+    start([])
+    expect stored(path) == table
+  })
+}
+
+test "a table is stored after an add, a merge, a rename and a withdrawal" {
+  path = each("/row", "/field")
+  var other = Table<Text>.new()
+  other.add(Ranking.with_ties([["K7", "Bancha"], ["Assam"]], :unjudged, weight: 3))
+
+  scenarios.run(main, () => {
+    expect post(path, :add(vote(["Ceylon", "K7", "Assam"], :unjudged, weight: 2))) == 204
+    expect post(path, :merge(other)) == 204
+    expect post(path, :rename("K7", "Darjeeling")) == 204
+    expect post(path, :withdraw(vote(["Ceylon", "Darjeeling", "Assam"], :unjudged))) == 204
+
+    table = stored(path)
+    expect table.weight() == 4
+    expect table.wins("Darjeeling", "Assam") == 4 and table.wins("Assam", "Darjeeling") == 0
+    expect table.ties("Darjeeling", "Bancha") == 3
+    expect table.order_by_majority().tiers == [["Bancha", "Ceylon", "Darjeeling"], ["Assam"]]
+  })
+}
+TESTS
+
+stet test
