@@ -18,6 +18,10 @@ pub Table<Item> is StandIn {
     SavedTable { items, last: @last.save(indexes), unjudged: @unjudged.save(indexes) }
   }
 
+  // A table that's read back may keep its counts in another order, but nothing shows that order.
+  // Without this, a server's store would compare it too, and refuse to save the table.
+  is_lossless = true
+
   rejection = "must have counts that agree with each other"
 
   fn from_stand_in(take saved: SavedTable<Item>) -> Table<Item>? {

@@ -2,7 +2,7 @@ import bytes
 import consensus { Ranking, SavedTable, SavedTally, Table }
 import json
 import random
-import ./model { Ballot, table_of }
+import ./model { Ballot, Rule, table_of }
 
 test "a table reads back as it was written" (ballots: List<Ballot>) {
   table = table_of(ballots)
@@ -18,6 +18,25 @@ test "a table reads back at the largest weight" {
 
 test "equal tables are written alike" (ballots: List<Ballot>) {
   expect json.encode(table_of(ballots)) == json.encode(table_of(ballots.reversed()))
+}
+
+// A server's store takes the package's word for this.
+test "no report tells a table from its saved copy" (ballots: List<Ballot>, rules: [Rule; 2]) {
+  table = table_of(ballots)
+  copied = json.decode<Table<Int>>(json.encode(table))
+  expect reports(copied, rules) == reports(table, rules)
+}
+
+// As text, since `==` would ignore the order of a Map's entries.
+fn reports(table: Table<Int>, rules: [Rule]) -> List<Text> {
+  final = table.final_order(rules.map(rule => rule.tie_breaker()))
+  [
+    "{table.items().map(item => (item, table.places(item) else []))}",
+    "{table.order_by_points()} {table.order_by_scale([2, 1])} {table.order_by_average()}",
+    "{final.majority.tiers} {final.majority.standings}",
+    "{final.tiers} {List.filled_by(final.tiers.size, index => final.passed_over(index))}",
+    "{table.disagreements(final.tiers)} {table.circles()} {table.rarely_compared(Int.max_value())}",
+  ]
 }
 
 const sample = `{"items":["a","b","c"],`
