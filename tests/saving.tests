@@ -1,8 +1,9 @@
-import bytes
+import bytes { Bytes }
 import consensus { Ranking, SavedTable, SavedTally, Table }
-import json
+import json { Json }
 import random
 import ./model { Ballot, Rule, table_of }
+import ./notation { table_from }
 
 test "a table reads back as it was written" (ballots: List<Ballot>) {
   table = table_of(ballots)
@@ -47,6 +48,59 @@ test "the format stays as it is, since users have saved tables in it" {
   var table = Table<Text>.new()
   table.add(Ranking.with_ties([["c"], ["b", "a"]], :last, 2))
   expect json.encode(table) == sample
+}
+
+data ByName is Ordered, Json, Bytes { name: Text, year: Int }
+data ByYear is Ordered, Json, Bytes { year: Int, name: Text }
+
+test "a table with a tie is read after its item's fields are reordered" {
+  (first, second) = (ByName { name: "Barolo", year: 2019 }, ByName { name: "Chianti", year: 2016 })
+  var saved = Table<ByName>.new()
+  saved.add(Ranking.of([first, second], :last, weight: 500))
+  saved.add(Ranking.with_ties([[first, second]], :last))
+
+  var table = json.decode<Table<ByYear>>(json.encode(saved))
+  expect bytes.try_decode<Table<ByYear>>(bytes.encode(saved)) == table
+
+  barolo = ByYear { name: "Barolo", year: 2019 }
+  chianti = ByYear { name: "Chianti", year: 2016 }
+  expect table.weight() == 501 and table.items() == [chianti, barolo]
+  pair = table.head_to_head(barolo, chianti)
+  expect (pair.wins, pair.losses, pair.ties) == (500, 0, 1)
+
+  lists = [
+    Ranking<ByYear>.of([barolo, chianti], :last, weight: 500),
+    Ranking<ByYear>.with_ties([[barolo, chianti]], :last),
+  ]
+
+  var made_here = Table<ByYear>.new()
+  for list in lists { made_here.add(list) }
+  expect table == made_here
+
+  for list in lists { table.withdraw(list) }
+  expect table == Table<ByYear>.new()
+}
+
+const no_counts = `{"weight":0,"placed":[],"above":[],"level":[]}`
+
+// A saved table whose lists all omit as last.
+fn saved_as(items: Str, last: Str) -> Text {
+  `{"items":` + items + `,"last":` + last + `,"unjudged":` + no_counts + "}"
+}
+
+test "a table whose items were saved in another order is saved again in today's" {
+  table = json.decode<Table<Text>>(
+    saved_as(
+      `["b","a"]`,
+      `{"weight":501,"placed":[[0,1,501],[1,1,1],[1,2,500]],"above":[[0,1,500]],"level":[[0,1,1]]}`,
+    )
+  )
+
+  expect table == table_from(:last, [("b > a", 500), ("a = b", 1)])
+  expect json.encode(table) == saved_as(
+    `["a","b"]`,
+    `{"weight":501,"placed":[[0,1,1],[0,2,500],[1,1,501]],"above":[[1,0,500]],"level":[[0,1,1]]}`,
+  )
 }
 
 test "counts that contradict each other are refused" {
