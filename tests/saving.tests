@@ -2,7 +2,7 @@ import bytes { Bytes }
 import consensus { Ranking, SavedTable, SavedTally, Table }
 import json { Json }
 import random
-import ./model { Ballot, Rule, table_of }
+import ./model { Ballot, Rule, all_items, table_of }
 import ./notation { table_from }
 
 test "a table reads back as it was written" (ballots: List<Ballot>) {
@@ -101,6 +101,37 @@ test "a table whose items were saved in another order is saved again in today's"
     `["a","b"]`,
     `{"weight":501,"placed":[[0,1,1],[0,2,500],[1,1,501]],"above":[[1,0,500]],"level":[[0,1,1]]}`,
   )
+}
+
+// The table of some ballots, with names[i] for item i. It includes any wrong withdrawals that fit.
+fn named_table(added: [Ballot], withdrawn: [Ballot], names: [Int]) -> Table<Int> {
+  var table = Table<Int>.new()
+  for at, ballot in added + withdrawn {
+    tiers = ballot.tiers().map(tier => tier.map(item => names[item]))
+    ranking = Ranking<Int>.with_ties(tiers, ballot.omitted, ballot.weight)
+    if at < added.size {
+      table.add(ranking)
+    } else {
+      table.withdraw(ranking) catch _ {}
+    }
+  }
+
+  table
+}
+
+test "however a saved table's items now sort, it's read as the table of the same lists" (
+  added: List<Ballot>,
+  withdrawn: List<Ballot>,
+  seed: u32,
+) {
+  var rng = random.new(seed), names = copy all_items
+  rng.shuffle(edit names)
+
+  saved = json.decode<SavedTable<Int>>(json.encode(named_table(added, withdrawn, all_items)))
+  reordered = SavedTable { ..saved, items: saved.items.map(item => names[item]) }
+  expected = named_table(added, withdrawn, names)
+  expect json.try_decode<Table<Int>>(json.encode(reordered)) == expected
+  expect bytes.try_decode<Table<Int>>(bytes.encode(reordered)) == expected
 }
 
 test "counts that contradict each other are refused" {
