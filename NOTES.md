@@ -31,7 +31,7 @@
 13. Once an item is renamed, my table is the one that I'd have had if the lists had used the new name
     from the start.
 14. Any table can be kept, in a file or a server's store, and comes back with the same counts, whatever
-    order its items arrived in.
+    order its items arrived in or now sort in.
 
 ## Other rules
 - Besides wins and places, the table keeps how often each pair was tied, and how often each item was

@@ -42,7 +42,7 @@ A list is given best first. Its items can be any values that have `==` and `<` a
 | `rarely_compared(fewer_than: 5, limit: 10)` | The pairs with the fewest wins, losses and ties. In both reports, `limit` is optional. |
 | `items()`, `has(a)`, `weight()`, `places(a)`, `wins(a, b)`, `ties(a, b)`, `margin(a, b)`, `head_to_head(a, b)` | The counts themselves. |
 
-Tables can be compared with `==`, and written and read by `json` and `bytes`, so one can be kept, or merged on another machine. A server can keep one in its store, in a row or as a field of its state, with no extra step.
+Tables can be compared with `==`, and written and read by `json` and `bytes`, so one can be kept, or merged on another machine. A server can keep one in its store, in a row or as a field of its state, with no extra step. A saved table is still read if its items have come to sort another way, as when you reorder a record's fields.
 
 **Withdraw only what you added.** The table doesn't keep the lists, so it can't always tell. A list that fits the counts is subtracted, and adding it again repairs that. Until then, withdrawing a list that you did add may be refused.
 
@@ -168,7 +168,7 @@ The proofs don't say that a table's counts could have come from real lists, if i
 ## What's only tested
 - Circles, disagreements, rarely compared pairs, the order of the items within a tier of the other orders, and that `passed_over` lists each item once, in ascending order. These are compared with a plain model that keeps every list, on six items. Circles and the majority order are also tested on up to 90.
 - That a final order of 3,000 items takes little longer than the majority order.
-- That a saved table is accepted and reads back the same, that equal tables are saved alike, and that one with a wrong place number or count of defeats is refused.
+- That a saved table is accepted and reads back the same, however its items now sort, that equal tables are saved alike, and that one with a wrong place number or count of defeats is refused.
 - That a server's store saves a table after any change, and has it after a restart, and that no report tells a table from its saved copy.
 - That a program which imports the package can be released, with seven types of item. That it can prove its own claims is tested with just `u64` and `Moment` items. slow/own_claims.sh tries that with a final order. Run it by hand, since `stet test --scripts` doesn't.
 - That a rename stays quick with 100,000 items.

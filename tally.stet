@@ -372,8 +372,13 @@ pub fn Tally.load(saved: SavedTally, items: [Item]) -> Tally<Item>? {
 
     a = try items.get(first)
     b = try items.get(second)
-    if not (a < b) or not tally.has_room_for_pair(a, b, count) { return none }
-    tally.level.add(a, b, count)
+    if a == b or not tally.has_room_for_pair(a, b, count) { return none }
+
+    // A tie has its lesser item first, either as the items sorted when they were saved, or as they
+    // do now. The two differ if, say, an item's fields have been reordered.
+    if not (first < second or a < b) { return none }
+    (lesser, greater) = lesser_first(a, b)
+    tally.level.add(lesser, greater, count)
   }
 
   if not tally.places_match_defeats() { return none }

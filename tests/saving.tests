@@ -103,6 +103,13 @@ test "a table whose items were saved in another order is saved again in today's"
   )
 }
 
+test "a tie may be in the order that its items were saved in, or in today's" {
+  tie = each("[0,1,1]", "[1,0,1]")
+  counts = `{"weight":1,"placed":[[0,1,1],[1,1,1]],"above":[],"level":[` + tie + "]}"
+  table = json.decode<Table<Text>>(saved_as(`["b","a"]`, counts))
+  expect table == table_from(:last, [("a = b", 1)])
+}
+
 // The table of some ballots, with names[i] for item i. It includes any wrong withdrawals that fit.
 fn named_table(added: [Ballot], withdrawn: [Ballot], names: [Int]) -> Table<Int> {
   var table = Table<Int>.new()
