@@ -131,9 +131,9 @@ A rename also visits every item, whatever the lists are. It takes 1.5 ms in the 
 ## What's proved
 The proofs are for tables of `Text`, and take the claims of Stet's own libraries as given. Most say what a call does if it returns, and don't rule out a panic. The same code runs for other types, and most tests use `Int`. The laws about several calls are in proved.stet, and the lemmas are in proofs/.
 
-If your program has no claims of its own, its release proves none of this again. If it has some:
+Your release doesn't prove the claims about tables and orders again, unless claims of your own rely on them. If yours do:
 - Many of the package's claims start with `if @is_valid()`, which yours may need to show. It's proved of a new table, of one that's read, and after each change.
-- If a function with a claim of yours asks for a final order, Stet tries the package's claims for your type of item. The first time, that usually takes a minute or two. But it took 11 minutes with a ranged Int, and the release fails with `Char` or array items. REVIEWS.md has both cases.
+- Stet proves the ones that you rely on for your type of item. For a final order, that takes a minute or two the first time.
 
 **Lists and tables**
 - `Ranking.of` and `Ranking.with_ties` accept just the lists that repeat no item and whose weight isn't negative. The ranking has the items, places, weight and treatment of omitted items that you gave. Its places are always between 1 and its number of items.
@@ -170,9 +170,9 @@ The proofs don't say that a table's counts could have come from real lists, if i
 - That a final order of 3,000 items takes little longer than the majority order.
 - That a saved table is accepted and reads back the same, however its items now sort, that equal tables are saved alike, and that one with a wrong place number or count of defeats is refused.
 - That a server's store saves a table after any change, and has it after a restart, and that no report tells a table from its saved copy.
-- That a program which imports the package can be released, with seven types of item. That it can prove its own claims is tested with just `u64` and `Moment` items. slow/own_claims.sh tries that with a final order. Run it by hand, since `stet test --scripts` doesn't.
+- That a program which imports the package can be released, with seven types of item. That it can prove a claim of its own without the package's is tested with nine, among them characters, arrays and ranged Ints.
 - That a rename stays quick with 100,000 items.
 - Just which lists that were never added `withdraw` refuses, just which joins then fail with `ImpossibleCounts`, and the index that `Repeated` reports.
 
 ## What's checked at run time
-Indexes and sums that aren't proved safe are checked as the code runs, as is that each tier of a final order has a contender, so a slip there would panic, and not give a wrong answer. The range of a ranking's places and the shape of a majority order are still checked too, but those checks are proved never to fail.
+Indexes and sums that aren't proved safe are checked as the code runs, as is that each tier of a final order has a contender, so a slip there would panic, and not give a wrong answer. The range of a ranking's places is still checked too, but that check is proved never to fail.

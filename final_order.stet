@@ -41,7 +41,7 @@ pub fn Table.final_order(self, tie_breakers: [TieBreaker<Item>]) -> FinalOrder<I
   }
 
   // No tie-breaker overrules the majorities.
-  claim if succeeds { result.follows_chains() }
+  claim if succeeds { result.majority.is_well_formed() and result.follows_chains() }
   claim if succeeds {
     every winner: Item {
       if @is_valid() and @beats_all(winner) {

@@ -14,8 +14,6 @@ pub type MajorityOrder<Item: Key + Copy + Owned> {
   numbers: Map<Item, Int>,
   strengths: List<List<Int>>,
 }
-  where strengths.all(row => row.size == strengths.size)
-    and numbers.all((_, number) => 0 <= number < strengths.size)
 
 // The range of places that an item could take, depending on how ties were broken.
 pub data Standing<Item> { item: Item, best_place: Int, worst_place: Int }
@@ -23,6 +21,8 @@ pub data Standing<Item> { item: Item, best_place: Int, worst_place: Int }
 // The Schulze order, with each majority as strong as its margin. For n items, it takes time in
 // proportion to n^3 and memory in proportion to n^2.
 pub fn Table.order_by_majority(self) -> MajorityOrder<Item> {
+  claim result.is_well_formed()
+
   // An item that beats every other head to head comes first, alone.
   claim every winner: Item {
     if @is_valid() and @beats_all(winner) { result.tiers.size > 0 and result.tiers[0] == [winner] }
@@ -164,12 +164,19 @@ fn named<Item: Key + Copy + Owned>(tiers: [List<Int>], items: [Item]) -> List<Li
 // The smallest margin in the strongest chain of majorities from one item to another. It's 0 if no
 // chain leads there, as for an item that isn't in the order.
 pub fn MajorityOrder.strength(self, from: Item, to: Item) -> Int {
-  claim never panics
-
   if @numbers.get(from) is some(a) and @numbers.get(to) is some(b) { @strengths[a][b] } else { 0 }
 }
 
 pub fn MajorityOrder.is_ahead(self, a: Item, b: Item) -> Bool { @strength(a, b) > @strength(b, a) }
+
+// An order has a strength for every pair of its items.
+//
+// This isn't a `where` on the type. With one, any claim of a user's on code that gets an order
+// would make Stet try all the claims behind that order again, for their type of item.
+pub spec fn MajorityOrder.is_well_formed(self) -> Bool {
+  (every row in @strengths { row.size == @strengths.size })
+    and every _, number in @numbers { 0 <= number < @strengths.size }
+}
 
 pub spec fn Table.beats_all(self, winner: Item) -> Bool {
   @has(winner) and every other: Item {

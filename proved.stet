@@ -281,8 +281,7 @@ pub fn counts_fit(table: Table<Text>, a: Text, b: Text) -> [Int; 4] {
   [table.weight(), table.wins(a, b), table.ties(a, b), table.margin(a, b)]
 }
 
-// So a majority order is well formed: its `where` is checked as it's made, and never fails. The
-// exceptions are only for those helpers' own indexes and sums, and none of them makes an order.
+// The exceptions are only for those helpers' own indexes and sums.
 pub fn majority_order(table: Table<Text>) -> MajorityOrder<Text> {
   proved require table.is_valid()
   claim never panics except [
@@ -294,6 +293,14 @@ pub fn majority_order(table: Table<Text>) -> MajorityOrder<Text> {
   ]
 
   table.order_by_majority()
+}
+
+// Both `order_by_majority` and `final_order` claim that their majority order is well formed.
+pub fn strength(order: MajorityOrder<Text>, from: Text, to: Text) -> Int {
+  proved require order.is_well_formed()
+  claim never panics
+
+  order.strength(from, to)
 }
 
 // The claims on a final order are about its `majority`, and this says that it's the table's. As a

@@ -217,6 +217,7 @@ internal proof fn safe_is_seated<Item: Key + Copy + Owned>(
   item: Item,
 ) {
   require is_permutation(rankings.flattened(order.tiers), items),
+    order.majority.is_well_formed(),
     order.follows_chains(),
     items.has(item)
   require any count in 0..=order.tiers.size { shortlist.stops_after(order.tiers, count, seats) }

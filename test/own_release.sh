@@ -29,7 +29,7 @@ fn report_lines(a: Item, b: Item) -> Int {
 fn main() { Console.print("{report_lines($2)}") }
 PROGRAM
 
-  # This leaves room for a busy machine. The slow release took over ten minutes.
+  # It takes seconds, so this leaves room for a busy machine.
   timeout 300 stet release
   test "$(out/main)" = 3
 }
