@@ -145,16 +145,31 @@ proof fn comparisons_add_up<Item: Key + Ordered + Copy + Owned>(table: Table<Ite
   table.last.pairs_add_up(item, items)
   table.unjudged.pairs_add_up(item, items)
 
-  // The formula for a pair counts an item twice against itself.
+  // The formula for a pair counts an item twice against itself. This doesn't use `sum_differs_at`,
+  // which takes a user many minutes to prove for a ranged Int.
   if items.find(item) is some(at) {
-    sum_differs_at(
-      items,
-      at,
+    sum_without(items, at, other => table.times_compared(item, other))
+    sum_without(items, at, other => table.pair_formula(item, other))
+    sum_same(
+      items.without(at),
       other => table.times_compared(item, other),
-      other => table.last.named.get(item)
-        + table.last.named.get(other)
-        - table.last.naming_both(item, other)
-        + table.unjudged.naming_both(item, other),
+      other => table.pair_formula(item, other),
     )
+    prove table.times_compared(item, item) == 0
+    prove table.pair_formula(item, item) == 2 * table.last.named.get(item)
+    prove items.sum(other => table.times_compared(item, other))
+      == items.sum(other => table.pair_formula(item, other)) - 2 * table.last.named.get(item)
   }
+
+  // The formula adds up a term at a time.
+  prove items.sum(other => table.pair_formula(item, other))
+    == items.size * table.last.named.get(item)
+      + items.sum(other => table.last.named.get(other))
+      - items.sum(other => table.last.naming_both(item, other))
+      + items.sum(other => table.unjudged.naming_both(item, other))
+}
+
+// How often two different items were compared.
+spec fn Table.pair_formula(self, a: Item, b: Item) -> Int {
+  @last.named.get(a) + @last.named.get(b) - @last.naming_both(a, b) + @unjudged.naming_both(a, b)
 }

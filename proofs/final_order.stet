@@ -21,7 +21,26 @@ proof fn places_follow_tiers<Item: Key + Copy + Owned>(
     == lists_above(tiers, a, b)
 
   if tiers.find_where(tier => tier.has(a)) is some(i) {
-    if tiers.find_where(tier => tier.has(b)) is some(j) { prove (places[a] < places[b]) == (i < j) }
+    // A user's proof needs these steps for some types of item (slow/relied_claims.sh).
+    if tiers.find_where(tier => tier.has(b)) is some(j) {
+      later_tier_starts_later(tiers, i, j)
+      later_tier_starts_later(tiers, j, i)
+      prove places[a] == 1 + rankings.flattened(tiers[..i]).size
+      prove places[b] == 1 + rankings.flattened(tiers[..j]).size
+      prove (places[a] < places[b]) == (i < j)
+    }
+  }
+}
+
+proof fn later_tier_starts_later<Item: Key + Copy + Owned>(tiers: [List<Item>], i: Int, j: Int) {
+  require 0 <= i < tiers.size, 0 <= j < tiers.size
+  claim if i < j {
+    rankings.flattened(tiers[..i]).size + tiers[i].size <= rankings.flattened(tiers[..j]).size
+  }
+
+  // All of tier i comes before tier j.
+  if i < j {
+    prove tiers[..j] == tiers[..i] + [tiers[i]] + tiers[i + 1..j]
   }
 }
 
