@@ -248,3 +248,20 @@ test "a saved table is refused if any one place or defeat is wrong" (ballots: Li
     expect json.try_decode<Table<Int>>(json.encode(table)) is none
   }
 }
+
+test "a saved table that lists an item twice is refused" {
+  counts = `{"weight":9,"placed":[[0,1,4],[1,1,5]],"above":[],"level":[]}`
+  expect json.try_decode<Table<Text>>(saved_as(`["a","a"]`, counts)) is none
+
+  table = json.decode<Table<Text>>(saved_as(`["a","b"]`, counts))
+  expect table.order_by_majority().tiers == [["b"], ["a"]]
+}
+
+test "an item that's listed twice is refused even if each kind of list only counts one" {
+  counts = `"last":{"weight":1,"placed":[[0,1,1],[1,2,1]],"above":[[0,1,1]],"level":[]},`
+    + `"unjudged":{"weight":1,"placed":[[1,1,1],[2,2,1]],"above":[[1,2,1]],"level":[]}}`
+  expect json.try_decode<Table<Text>>(`{"items":["a","b","a"],` + counts) is none
+
+  table = json.decode<Table<Text>>(`{"items":["a","b","c"],` + counts)
+  expect table.items().size == 3 and table.weight() == 2
+}
