@@ -27,6 +27,13 @@ pub Table<Item> is StandIn {
   fn from_stand_in(take saved: SavedTable<Item>) -> Table<Item>? {
     claim if result is some(table) { table.is_valid() }
 
+    // No item is given another's counts.
+    claim if result is some(table) {
+      every index, item in saved.items {
+        table.naming(item) == saved.last.naming(index) + saved.unjudged.naming(index)
+      }
+    }
+
     last = try Tally.load(saved.last, saved.items)
     unjudged = try Tally.load(saved.unjudged, saved.items)
     if last.weight > Int.max_value() - unjudged.weight { return none }

@@ -4,7 +4,7 @@
 part proofs/tally
 
 import ./counts { Counts, Grid, fewer_keys }
-import ./ranking { Ranking, is_above, is_level }
+import ./ranking { Ranking, has_no_repeat, is_above, is_level }
 
 // Each count is the total weight of the rankings that it describes.
 pub type Tally<Item: Key + Ordered + Copy + Owned> {
@@ -345,12 +345,20 @@ pub fn Tally.save(self, indexes: Map<Item, Int>) -> SavedTally {
 // an item's places don't match its defeats.
 pub fn Tally.load(saved: SavedTally, items: [Item]) -> Tally<Item>? {
   claim if result is some(tally) { tally.is_valid() }
+  claim if result is some(tally) and has_no_repeat(items) {
+    every index, item in items { tally.named.get(item) == saved.naming(index) }
+  }
 
   if saved.weight < 0 { return none }
   var tally = Tally<Item> { ..Tally<Item>.new(), weight: saved.weight }
 
-  for (index, place, count) in saved.placed {
+  for done, (index, place, count) in saved.placed {
     invariant tally.is_sparse() and tally.is_in_range()
+    invariant if has_no_repeat(items) {
+      every at, each in items {
+        tally.named.get(each) == saved.placed[..done].sum(entry => share(entry.0 == at, entry.2))
+      }
+    }
 
     item = try items.get(index)
     if place < 1 or count < 0 or count > tally.omitting(item) { return none }
@@ -413,6 +421,11 @@ fn Tally.has_room_for_pair(self, a: Item, b: Item, count: Int) -> Bool {
 
 pub spec fn share(applies: Bool, amount: Int) -> Int {
   if applies { amount } else { 0 }
+}
+
+// The weight that was saved as naming the item with this index.
+pub spec fn SavedTally.naming(self, index: Int) -> Int {
+  @placed.sum(entry => share(entry.0 == index, entry.2))
 }
 
 // An item's leads over all the others, added up.

@@ -265,3 +265,15 @@ test "an item that's listed twice is refused even if each kind of list only coun
   table = json.decode<Table<Text>>(`{"items":["a","b","c"],` + counts)
   expect table.items().size == 3 and table.weight() == 2
 }
+
+test "a saved table is refused if any item has another's name" (ballots: List<Ballot>) {
+  saved = json.decode<SavedTable<Int>>(json.encode(table_of(ballots.first_items(3))))
+  for at in 0..saved.items.size {
+    for name in saved.items.filter(item => item != saved.items[at]) {
+      var damaged = copy saved
+      damaged.items[at] = name
+      expect json.try_decode<Table<Int>>(json.encode(damaged)) is none
+      expect bytes.try_decode<Table<Int>>(bytes.encode(damaged)) is none
+    }
+  }
+}
