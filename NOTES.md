@@ -32,6 +32,7 @@
     from the start.
 14. Any table can be kept, in a file or a server's store, and comes back with the same counts, whatever
     order its items arrived in or now sort in.
+15. Reading a saved table never makes two of its items into one.
 
 ## Other rules
 - Besides wins and places, the table keeps how often each pair was tied, and how often each item was
@@ -72,3 +73,5 @@
   (`:last` or `:unjudged`) name.
 - A saved table is also refused if an item's places don't match its defeats: a list puts an item one
   place lower for each item that it names above it.
+- A saved table that lists an item twice is refused, even if one mention has no counts. That includes
+  two items that have become equal since they were saved, as when their type has lost a field.

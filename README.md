@@ -46,7 +46,7 @@ Tables can be compared with `==`, and written and read by `json` and `bytes`, so
 
 **Withdraw only what you added.** The table doesn't keep the lists, so it can't always tell. A list that fits the counts is subtracted, and adding it again repairs that. Until then, withdrawing a list that you did add may be refused.
 
-**A saved table has no checksum.** As it's read, its counts are checked against each other, which catches any one wrong place number or count of defeats. Other damage may go unnoticed, and can change the winner, such as a changed name, weight, count of first places or count of ties.
+**A saved table has no checksum.** As it's read, its counts are checked against each other, which catches any one wrong place number or count of defeats. One that lists an item twice is refused too. Other damage may go unnoticed, and can change the winner, such as a name that's changed to a new one, or a changed weight, count of first places or count of ties.
 
 **A tier can be wide.** Two items that the chains can't separate always share a tier, and so does all that's between them. An item that was never compared therefore ties the whole order. `standings` then gives each item's best and worst possible place, and `rarely_compared` shows what to ask about next. `disagreements` counts only the smaller side of a tied pair, so it shows no overruled majority within a tier.
 
@@ -146,6 +146,7 @@ Your release doesn't prove the claims about tables and orders again, unless clai
 - A rename fails with `NoSuchItem` just when the table lacks the old name, and with `NamedTogether` just when it has counted a list that names both.
 - An add, a merge, a withdrawal or a rename that's refused changes nothing.
 - In every table, whatever was withdrawn, renamed or read from a file, no count is negative, and a pair's wins, losses and ties add up to no more than the table's weight. An item's `places` add up to the total weight of the lists that name it or omit it as last, so none is dropped.
+- Reading a saved table never adds one item's lists to another's. Each item is named by just the weight that was saved for it.
 
 **Orders**
 - An item that beats every other head to head is alone in the first tier of the majority order.
@@ -168,7 +169,7 @@ The proofs don't say that a table's counts could have come from real lists, if i
 ## What's only tested
 - Circles, disagreements, rarely compared pairs, the order of the items within a tier of the other orders, and that `passed_over` lists each item once, in ascending order. These are compared with a plain model that keeps every list, on six items. Circles and the majority order are also tested on up to 90.
 - That a final order of 3,000 items takes little longer than the majority order.
-- That a saved table is accepted and reads back the same, however its items now sort, that equal tables are saved alike, and that one with a wrong place number or count of defeats is refused.
+- That a saved table is accepted and reads back the same, however its items now sort, that equal tables are saved alike, and that one with a wrong place number or count of defeats, or an item that's listed twice, is refused.
 - That a server's store saves a table after any change, and has it after a restart, and that no report tells a table from its saved copy.
 - That a program which imports the package can be released, with seven types of item. That it can prove a claim of its own without the package's is tested with nine, among them characters, arrays and ranged Ints. slow/relied_claims.sh proves one that relies on a final order's, with seven. Run it by hand, since `stet test --scripts` doesn't.
 - That a rename stays quick with 100,000 items.

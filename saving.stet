@@ -22,7 +22,7 @@ pub Table<Item> is StandIn {
   // Without this, a server's store would compare it too, and refuse to save the table.
   is_lossless = true
 
-  rejection = "must have counts that agree with each other"
+  rejection = "must have counts that agree with each other, and list each item once"
 
   fn from_stand_in(take saved: SavedTable<Item>) -> Table<Item>? {
     claim if result is some(table) { table.is_valid() }
@@ -34,6 +34,7 @@ pub Table<Item> is StandIn {
       }
     }
 
+    if Set.of(saved.items).size < saved.items.size { return none }
     last = try Tally.load(saved.last, saved.items)
     unjudged = try Tally.load(saved.unjudged, saved.items)
     if last.weight > Int.max_value() - unjudged.weight { return none }
