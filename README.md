@@ -42,11 +42,9 @@ A list is given best first. Its items can be any values that have `==` and `<` a
 | `rarely_compared(fewer_than: 5, limit: 10)` | The pairs with the fewest wins, losses and ties. In both reports, `limit` is optional. |
 | `items()`, `has(a)`, `weight()`, `places(a)`, `wins(a, b)`, `ties(a, b)`, `margin(a, b)`, `head_to_head(a, b)` | The counts themselves. |
 
-Tables can be compared with `==`, and written and read by `json` and `bytes`, so one can be kept, or merged on another machine. A server can keep one in its store, in a row or as a field of its state, with no extra step. A saved table is still read if its items have come to sort another way, as when you reorder a record's fields.
+Tables can be compared with `==`, and saved, so one can be kept, or merged on another machine. See "Keeping a table".
 
 **Withdraw only what you added.** The table doesn't keep the lists, so it can't always tell. A list that fits the counts is subtracted, and adding it again repairs that. Until then, withdrawing a list that you did add may be refused.
-
-**A saved table has no checksum.** As it's read, its counts are checked against each other, which catches any one wrong place number or count of defeats. One that lists an item twice is refused too. Other damage may go unnoticed, and can change the winner, such as a name that's changed to a new one, or a changed weight, count of first places or count of ties.
 
 **A tier can be wide.** Two items that the chains can't separate always share a tier, and so does all that's between them. An item that was never compared therefore ties the whole order. `standings` then gives each item's best and worst possible place, and `rarely_compared` shows what to ask about next. `disagreements` counts only the smaller side of a tied pair, so it shows no overruled majority within a tier.
 
@@ -111,6 +109,15 @@ A rename that fails changes nothing. It fails with:
 - `NamedTogether` if some list names both items, even as a tie, since it would then name one item twice. Withdraw such lists first, and add them again with the item named once.
 - `ImpossibleCounts` if joining the two would leave a count negative, or a place beyond the last. That only happens if you withdrew a list that you never added, or read a damaged table.
 
+## Keeping a table
+`json` and `bytes` write and read any table. A server can keep one in its store, in a row or as a field of its state, with no extra step. A saved table is still read if its items have come to sort another way, as when you reorder a record's fields.
+
+**A saved table has no checksum.** As it's read, its counts are checked against each other, which catches any one wrong place number or count of defeats. One that lists an item twice is refused too. Other damage may go unnoticed, and can change the winner, such as a name that's changed to a new one, or a changed weight, count of first places or count of ties.
+
+**When you update the package, you can safely vouch for it.** If your program saves a table, Stet may stop with `old-bytes`, and ask you to vouch that old data is read as it was. Run the `stet accept … consensus.Table:same` command that it prints. The saved form hasn't changed, and a table that an earlier version saved is read with the same counts. Stet's example, which has the same item twice, is a damaged table that the package doesn't write. The only other tables to be refused are those that a wrong withdrawal left with impossible counts, which just the earliest versions allowed.
+
+Stet asks the same if you reorder your item's fields, and that's safe too. For any other change to its type, you're vouching for your own items: each has to be read as it was, and no two may become equal, as they could if you drop a field. If they do, the table is refused.
+
 ## Size
 A table grows with the pairs that have been named together, and not with the number of lists. These times are from bench/main.stet, on one core, with text items.
 
@@ -127,6 +134,8 @@ The order by average takes about twice as long as the order by points, and 0.3 s
 Withdrawing a list checks it against every item in the table, so with 100,000 items a list of 10 takes 0.1 s to withdraw, though only 20 µs to add. It also checks the pairs of often-named items that it omits, so a short list takes longer in a table of long ones: 0.15 s for a list of 5 among lists of 1,000.
 
 A rename also visits every item, whatever the lists are. It takes 1.5 ms in the last table above. With 100,000 items it takes 7 ms, or 25 ms if it joins two.
+
+A server's store writes and checks the whole table at each change. That takes 0.1 s for 100,000 pairs that were named together, 0.2 s for 100,000 items, and 4 s for 2 million pairs. So a large table needs more than a request's default `cpu` of 250 ms, and then more `memory`. One of 9 million pairs is also over the store's default `max_change_bytes`.
 
 ## What's proved
 The proofs are for tables of `Text`, and take the claims of Stet's own libraries as given. Most say what a call does if it returns, and don't rule out a panic. The same code runs for other types, and most tests use `Int`. The laws about several calls are in proved.stet, and the lemmas are in proofs/.

@@ -1,4 +1,5 @@
 import bytes { Bytes }
+import codec
 import consensus { Ranking, SavedTable, SavedTally, Table }
 import json { Json }
 import random
@@ -48,6 +49,17 @@ test "the format stays as it is, since users have saved tables in it" {
   var table = Table<Text>.new()
   table.add(Ranking.with_ties([["c"], ["b", "a"]], :last, 2))
   expect json.encode(table) == sample
+}
+
+// README.md tells users that they can vouch for this when they update the package.
+test "what an earlier version saved is read as it was, in JSON or in a store's bytes" {
+  saved = codec.from_hex(
+    "83f6099b30f8bb63416141624163847964447c2b9819ce60606000847964447c"
+      + "2b9819ce63630002026301020263020102616300010262630200026302010202"
+  ) else panic("it's hex")
+  table = table_from(:last, [("c > a = b", 2)])
+  expect json.try_decode<Table<Text>>(sample) == table
+  expect bytes.try_decode<Table<Text>>(saved) == table and bytes.encode(table) == saved
 }
 
 data ByName is Ordered, Json, Bytes { name: Text, year: Int }
