@@ -1,11 +1,7 @@
 # Notes
 
 ## Open questions
-- **Should two names be joined if one list names both?** The ticket lets any two items become one,
-  but under one name that list would repeat an item, so there's no table that I'd have had (rule 13).
-  Adding up the two names' counts would count the list twice (rules 1 and 7), and the table can't
-  drop one mention, since it doesn't keep its lists. So that rename is refused. To get past it,
-  withdraw those lists, rename, and add them again with the item named once.
+None.
 
 ## Rules that must always hold
 1. Every list counts for exactly its weight, and its omitted items count as I said they should, even
