@@ -142,6 +142,7 @@ The proofs are for tables of `Text`, and take the claims of Stet's own libraries
 
 Your release doesn't prove the claims about tables and orders again, unless claims of your own rely on them. If yours do:
 - Many of the package's claims start with `if @is_valid()`, which yours may need to show. It's proved of a new table, of one that's read, and after each change.
+- To show that `strength` or `is_ahead` never panics, you need the order's `is_well_formed()`, which both calls that return a majority order claim.
 - Stet proves the ones that you rely on for your type of item. For a final order, that takes a minute or two the first time.
 
 **Lists and tables**
@@ -179,8 +180,8 @@ The proofs don't say that a table's counts could have come from real lists, if i
 - Circles, disagreements, rarely compared pairs, the order of the items within a tier of the other orders, and that `passed_over` lists each item once, in ascending order. These are compared with a plain model that keeps every list, on six items. Circles and the majority order are also tested on up to 90.
 - That a final order of 3,000 items takes little longer than the majority order.
 - That a saved table is accepted and reads back the same, however its items now sort, that equal tables are saved alike, and that one with a wrong place number or count of defeats, or an item that's listed twice, is refused.
-- That a server's store saves a table after any change, and has it after a restart, and that no report tells a table from its saved copy.
-- That a program which imports the package can be released, with seven types of item. That it can prove a claim of its own without the package's is tested with nine, among them characters, arrays and ranged Ints. slow/relied_claims.sh proves one that relies on a final order's, with seven. Run it by hand, since `stet test --scripts` doesn't.
+- That a server's store saves a table after any change, and has it after a restart, which slow/server.sh tries, and that no report tells a table from its saved copy.
+- That a program which imports the package can be released, with seven types of item. That it can prove a claim of its own without the package's is tested with nine, among them characters, arrays and ranged Ints. slow/relied_claims.sh proves one that relies on a final order's, with seven. Run the scripts in slow/ by hand, since `stet test --scripts` doesn't.
 - That a rename stays quick with 100,000 items.
 - Just which lists that were never added `withdraw` refuses, just which joins then fail with `ImpossibleCounts`, and the index that `Repeated` reports.
 

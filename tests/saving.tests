@@ -22,7 +22,10 @@ test "equal tables are written alike" (ballots: List<Ballot>) {
   expect json.encode(table_of(ballots)) == json.encode(table_of(ballots.reversed()))
 }
 
-// A server's store takes the package's word for this.
+// slow/server.sh tries a real store.
+test "a store compares tables by what's saved of them" { expect Table<Int>.is_lossless }
+
+// A store takes the package's word for this.
 test "no report tells a table from its saved copy" (ballots: List<Ballot>, rules: [Rule; 2]) {
   table = table_of(ballots)
   copied = json.decode<Table<Int>>(json.encode(table))

@@ -1,5 +1,6 @@
 #!/bin/sh
 # Keeps tables in a server's store, which refuses any value that wouldn't read back the same.
+# Its first build of the server library takes over a minute. Run this from the package's folder.
 set -eu
 
 package=$PWD
