@@ -81,7 +81,7 @@ Tiers are filled from the top:
 
 `passed_over(index)` lists the contenders that were dropped for `tiers[index]`, each with the position of the tie-breaker that dropped it. Both count from 0. An item may also come later just because it wasn't yet a contender, so an earlier tier needn't be ahead of a later one by the chains.
 
-`shortlist(seats)` takes 0 or more seats, and fills `seated` with whole tiers from the top while they fit. If seats remain and the next tier doesn't fit, it's `tied` for those `open_seats`, and nobody below is seated. Otherwise nothing is tied or open. A seat `is_safe` if its item's worst possible place in the majority order is within the seats, so that no choice of tie-breakers could unseat it.
+`shortlist(seats)` panics if `seats` is negative. Otherwise it fills `seated` with whole tiers from the top while they fit. If seats remain and the next tier doesn't fit, it's `tied` for those `open_seats`, and nobody below is seated. Otherwise nothing is tied or open. A seat `is_safe` if its item's worst possible place in the majority order is within the seats, so that no choice of tie-breakers could unseat it.
 
 ## Correcting a name
 ```stet
