@@ -5,9 +5,13 @@ pub fn tiers(order: Str) -> List<List<Text>> {
   order.split('>').map(tier => tier.split('=').map(item => copy item.trim()))
 }
 
+pub fn ranking(list: Str, omitted: Omitted, weight: Int = 1) -> Ranking<Text> {
+  Ranking.with_ties(tiers(list), omitted, weight)
+}
+
 // Each list is given with its weight.
 pub fn table_from(omitted: Omitted, lists: [(Str, Int)]) -> Table<Text> {
   var table = Table<Text>.new()
-  for (list, weight) in lists { table.add(Ranking.with_ties(tiers(list), omitted, weight)) }
+  for (list, weight) in lists { table.add(ranking(list, omitted, weight)) }
   table
 }

@@ -1,5 +1,6 @@
 import consensus { HeadToHead, Ranking, Repeated, Table }
 import ./model { Ballot, table_of }
+import ./notation { table_from, tiers }
 
 type Few = Int where 0 <= it <= 16
 
@@ -74,4 +75,18 @@ test "a limit may be as large as a Size" {
   var table = Table<Int>.new()
   table.add(Ranking.of([1, 2], :last))
   expect table.rarely_compared(Int.max_value(), limit: 1 << 56).size == 1
+}
+
+test "any order can be opposed, even on an item that the table lacks" {
+  table = table_from(:last, [("a > b > c", 5), ("b > c > a", 4), ("c > a > b", 2)])
+  majority = table.order_by_majority()
+  expect majority.tiers == tiers("a > b > c")
+  expect table.items().all(item => majority.strength(item, item) == 1)  // By way of the circle.
+
+  expect table.disagreements(tiers("c > z > a")) == [
+    HeadToHead { first: "z", second: "a", wins: 0, losses: 11, ties: 0 },
+    HeadToHead { first: "c", second: "a", wins: 6, losses: 5, ties: 0 },
+  ]
+
+  expect table.disagreements(tiers("c > z > a"), limit: 0).is_empty()
 }

@@ -1,5 +1,6 @@
 import consensus { PointsOrder, Ranking, Table }
 import ./model { Ballot, table_of }
+import ./notation { ranking, table_from, tiers }
 
 fn expect_order(order: PointsOrder<Int>, items: [Int], points_of: fn(Int) -> Int) {
   expect order.points == Map.of(items, item => (item, i128(points_of(item))))
@@ -47,4 +48,20 @@ test "points are exact at the largest weight and scale" {
   scaled = table.order_by_scale([Int.min_value(), most])
   expect scaled.tiers == [[2], [3], [1]]
   expect scaled.points[1] == i128(most) * Int.min_value()
+}
+
+test "ties, an empty list and both kinds of omission count in the places and the orders" {
+  var table = table_from(:last, [("a = b > c", 2)])
+  table.add(Ranking.of([], :last))
+  table.add(ranking("d > a", :unjudged, weight: 4))
+
+  expect table.weight() == 7
+  expect table.places("a") == [2, 4, 0, 1] and table.places("b") == [2, 0, 0, 1]
+  expect table.places("c") == [0, 0, 2, 1] and table.places("d") == [4, 0, 0, 3]
+
+  scaled = table.order_by_scale([5, 3, 2, 1, 9])
+  expect scaled.tiers == tiers("a = d > b > c")
+  expect scaled.points == Map.of_pairs([("a", 23), ("d", 23), ("b", 11), ("c", 5)])
+  expect table.order_by_points().tiers == tiers("b > a > c = d")
+  expect table.order_by_average().tiers == tiers("b > a > d > c")
 }

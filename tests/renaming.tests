@@ -4,7 +4,7 @@ import consensus {
 }
 import json
 import ./model { Ballot, table_of }
-import ./notation { table_from, tiers }
+import ./notation { ranking, table_from, tiers }
 
 test "a code becomes a name" {
   var table = table_from(:unjudged, [("K7 > Assam", 2), ("Assam > Ceylon", 1)])
@@ -111,6 +111,18 @@ test "two names can't be joined until the list that has both is withdrawn" {
 
   table.withdraw(both)
   expect table.rename("a", "b") succeeds
+}
+
+test "a list with no weight can always be withdrawn, and doesn't stop a join" {
+  var table = table_from(:unjudged, [("a > c", 2), ("c = b", 1), ("a > b", 0)])
+  before = table
+  table.withdraw(ranking("z > y", :last, weight: 0))
+  expect table == before
+
+  table.rename("a", "b")
+  expect table.wins("b", "c") == 2 and table.wins("c", "b") == 0 and table.ties("b", "c") == 1
+  table.withdraw(ranking("b = c", :unjudged))
+  expect table.ties("b", "c") == 0
 }
 
 test "after a wrong withdrawal, a join is refused if a pair would outweigh the table" {

@@ -292,3 +292,36 @@ test "a saved table is refused if any item has another's name" (ballots: List<Ba
     }
   }
 }
+
+test "a saved item with no counts is dropped, but may not repeat another" {
+  counts = `{"weight":3,"placed":[[0,1,3],[1,2,3]],"above":[[0,1,3]],"level":[]}`
+  expect json.decode<Table<Text>>(saved_as(`["a","b","c"]`, counts)).items() == ["a", "b"]
+  expect json.try_decode<Table<Text>>(saved_as(`["a","b","a"]`, counts)) is none
+}
+
+test "a saved table's entries may be out of order, split up or 0" {
+  saved = saved_as(
+    `["a","b"]`,
+    `{"weight":3,"placed":[[1,2,3],[0,1,1],[0,2,0],[0,1,2]],"above":[[0,1,2],[0,1,1]],"level":[]}`,
+  )
+
+  expect json.try_decode<Table<Text>>(saved) == table_from(:last, [("a > b", 3)])
+}
+
+data NameOnly is Ordered, Json { name: Text }
+
+fn saved_with_barolo(other: ByName) -> Text {
+  var table = Table<ByName>.new()
+  table.add(Ranking.of([ByName { name: "Barolo", year: 2019 }], :last, weight: 4))
+  table.add(Ranking.of([other], :last, weight: 5))
+  json.encode(table)
+}
+
+test "once its items have lost a field, a table is read only if they still differ" {
+  two_barolos = saved_with_barolo(ByName { name: "Barolo", year: 2016 })
+  expect json.try_decode<Table<NameOnly>>(two_barolos) is none
+
+  table = json.decode<Table<NameOnly>>(saved_with_barolo(ByName { name: "Chianti", year: 2016 }))
+  expect table.order_by_majority().tiers
+    == [[NameOnly { name: "Chianti" }], [NameOnly { name: "Barolo" }]]
+}

@@ -1,4 +1,6 @@
 import consensus { Seat, Shortlist, Table }
+import sim
+import tasks
 import ./model { Ballot, Rule, table_of }
 import ./notation { table_from }
 
@@ -65,4 +67,11 @@ test "nobody below a tier that doesn't fit is seated, even if they would fit" {
 
 test "an empty table's shortlist has nothing seated, tied or open" {
   expect summary(Table<Text>.new().final_order([]).shortlist(3)) == "[], [] for 0"
+}
+
+test "asking for a negative number of seats panics" {
+  sim.allow_panics(1)
+  order = table_from(:last, [("a > b", 1)]).final_order([])
+  expect tasks.isolated(() => order.shortlist(-1)) fails tasks.StopReport(report)
+    and report.reason is :panic
 }
