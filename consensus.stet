@@ -166,7 +166,7 @@ pub fn Table.rename(edit self, old_name: Item, new_name: Item)
 
   if not @has(old_name) { fail NoSuchItem {} }
   if old_name == new_name { return }
-  if @last.together(old_name, new_name) > 0 or @unjudged.together(old_name, new_name) > 0 {
+  if @last.naming_both(old_name, new_name) > 0 or @unjudged.naming_both(old_name, new_name) > 0 {
     fail NamedTogether {}
   }
 
@@ -217,7 +217,7 @@ pub fn Table.wins(self, a: Item, b: Item) -> Int {
   claim if @is_valid() { 0 <= result <= @weight() }
 
   if a == b { return 0 }
-  @unjudged.above.get(a, b) + @last.above.get(a, b) + @last.named_without(a, b)
+  @unjudged.above.get(a, b) + @last.above.get(a, b) + @last.naming_only(a, b)
 }
 
 // How much more often `a` beat `b` than lost to it. If that's above 0, `a` has a majority over `b`.
@@ -292,7 +292,7 @@ pub spec fn Table.naming(self, item: Item) -> Int {
 
 // The weight of the rankings that name both of two different items.
 pub spec fn Table.naming_both(self, a: Item, b: Item) -> Int {
-  @last.naming_both(a, b) + @unjudged.naming_both(a, b)
+  @last.naming_both_spec(a, b) + @unjudged.naming_both_spec(a, b)
 }
 
 // The weight of the rankings that name an item in this place.

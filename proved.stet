@@ -247,8 +247,8 @@ fn renames_to(table: Table<Text>, corrected: Table<Text>, old_name: Text, new_na
   claim succeeds and result
 
   var renamed = copy table
-  proof tally.renamed_could_join(corrected.last, table.last, old_name, new_name)
-  proof tally.renamed_could_join(corrected.unjudged, table.unjudged, old_name, new_name)
+  proof tally.renamed_can_join(corrected.last, table.last, old_name, new_name)
+  proof tally.renamed_can_join(corrected.unjudged, table.unjudged, old_name, new_name)
   renamed.rename(old_name, new_name)
   proof same_tables(renamed, corrected)
   renamed == corrected
@@ -466,7 +466,7 @@ proof fn minus_undoes_plus(
 proof fn added_is_held(after: Counted, before: Counted, ranking: Ranking<Text>) {
   require before.is_valid(), after.is_valid()
   claim if after.is_plus(before, ranking.places, ranking.weight) {
-    after.could_hold(ranking.places, ranking.weight)
+    after.can_withdraw_spec(ranking.places, ranking.weight)
   }
 
   if after.is_plus(before, ranking.places, ranking.weight) {

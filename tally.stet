@@ -1,5 +1,8 @@
 // What some rankings say about the items that they name. What they imply about the items that they
 // omit isn't stored, so it doesn't matter when an item first turns up.
+//
+// Where a function `f` is checked against a plain statement of its answer, that's `f_spec`. The two
+// are written separately on purpose, so that one slip can't change both.
 
 part proofs/tally
 
@@ -32,12 +35,12 @@ pub fn Tally.tied(self, a: Item, b: Item) -> Int {
 pub fn Tally.lead(self, a: Item, b: Item) -> Int { @above.get(a, b) - @above.get(b, a) }
 
 // The weight that names both of two different items.
-pub fn Tally.together(self, a: Item, b: Item) -> Int {
+pub fn Tally.naming_both(self, a: Item, b: Item) -> Int {
   @above.get(a, b) + @above.get(b, a) + @tied(a, b)
 }
 
 // The weight that names `a` and omits `b`, which is another item.
-pub fn Tally.named_without(self, a: Item, b: Item) -> Int { @named.get(a) - @together(a, b) }
+pub fn Tally.naming_only(self, a: Item, b: Item) -> Int { @named.get(a) - @naming_both(a, b) }
 
 // The weight that omits an item.
 pub fn Tally.omitting(self, item: Item) -> Int { @weight - @named.get(item) }
@@ -56,7 +59,7 @@ pub fn Tally.add(edit self, ranking: Ranking<Item>) {
 // Returns false, and changes nothing, if the counts show that the ranking isn't among them.
 pub fn Tally.withdraw(edit self, ranking: Ranking<Item>) -> Bool {
   claim if (old self).is_valid() {
-    result == (old self).could_hold(ranking.places, ranking.weight)
+    result == (old self).can_withdraw_spec(ranking.places, ranking.weight)
   }
 
   claim if result {
@@ -67,7 +70,7 @@ pub fn Tally.withdraw(edit self, ranking: Ranking<Item>) -> Bool {
 
   claim if (old self).is_valid() { @is_valid() }
 
-  if not @covers(ranking.places, ranking.weight) { return false }
+  if not @can_withdraw(ranking.places, ranking.weight) { return false }
   @count(ranking.places, -ranking.weight)
   proof if (old self).is_valid() {
     counts_items_left(old self, self, ranking.places, ranking.weight)
@@ -144,9 +147,9 @@ fn Tally.count(edit self, places: Map<Item, Size>, amount: Int) {
 }
 
 // Whether withdrawing a ranking would leave no count negative, and no place beyond the last.
-fn Tally.covers(self, places: Map<Item, Size>, weight: Int) -> Bool {
+fn Tally.can_withdraw(self, places: Map<Item, Size>, weight: Int) -> Bool {
   require weight >= 0
-  claim if @is_valid() { result == @could_hold(places, weight) }
+  claim if @is_valid() { result == @can_withdraw_spec(places, weight) }
 
   if not @covers_items(places, weight) { return false }
 
@@ -159,11 +162,11 @@ fn Tally.covers(self, places: Map<Item, Size>, weight: Int) -> Bool {
 // Whether each count that a ranking adds to is at least its weight. That includes the counts for
 // each item that it omits, which aren't stored, but mustn't go negative either.
 fn Tally.covers_items(self, places: Map<Item, Size>, weight: Int) -> Bool {
-  claim if @is_in_range() { result == @could_hold_items(places, weight) }
+  claim if @is_in_range() { result == @covers_items_spec(places, weight) }
 
   if @weight < weight { return false }
   for a, place in places {
-    invariant every x, p in places { _rest.has(x) or @could_hold_item(places, weight, x, p) }
+    invariant every x, p in places { _rest.has(x) or @covers_named_item(places, weight, x, p) }
 
     if @named.get(a) < weight or @placed.get(a, place) < weight { return false }
     for b, other_place in places {
@@ -174,7 +177,7 @@ fn Tally.covers_items(self, places: Map<Item, Size>, weight: Int) -> Bool {
 
   for omitted, omitted_named in @named.nonzero {
     invariant every b, _ in @named.nonzero {
-      not @is_in_range() or _rest.has(b) or places.has(b) or @could_omit(places, weight, b)
+      not @is_in_range() or _rest.has(b) or places.has(b) or @covers_omitted_item(places, weight, b)
     }
 
     if places.has(omitted) { continue }
@@ -182,7 +185,7 @@ fn Tally.covers_items(self, places: Map<Item, Size>, weight: Int) -> Bool {
     for a, _ in places {
       // A pair is named together no more often than either item is, which often saves the lookup.
       spare = @named.get(a) - weight
-      if spare < omitted_named and spare < @together(a, omitted) { return false }
+      if spare < omitted_named and spare < @naming_both(a, omitted) { return false }
     }
   }
 
@@ -197,7 +200,9 @@ fn Tally.items_left(self, places: Map<Item, Size>, weight: Int) -> Int {
 // Whether no item would have a place beyond the last, if a ranking were withdrawn.
 fn Tally.has_places_within(self, last_place: Int, places: Map<Item, Size>, weight: Int) -> Bool {
   require weight >= 0
-  claim if @is_sparse() and @is_in_range() { result == @could_end_at(last_place, places, weight) }
+  claim if @is_sparse() and @is_in_range() {
+    result == @has_places_within_spec(last_place, places, weight)
+  }
 
   for item, row in @placed.rows {
     for place, times in row.nonzero {
@@ -214,7 +219,7 @@ fn Tally.has_places_within(self, last_place: Int, places: Map<Item, Size>, weigh
 // often in all than the weight that would be left, and then one is named by over half of that.
 fn Tally.covers_omitted_pairs(self, places: Map<Item, Size>, weight: Int) -> Bool {
   require 0 <= weight <= @weight
-  claim if @is_in_range() { result == @could_omit_pairs(places, weight) }
+  claim if @is_in_range() { result == @covers_omitted_pairs_spec(places, weight) }
 
   left = @weight - weight
   for a, often in @named.nonzero {
@@ -224,7 +229,7 @@ fn Tally.covers_omitted_pairs(self, places: Map<Item, Size>, weight: Int) -> Boo
           or _rest.has(x)
           or @named.get(y) > @named.get(x)
           or (@named.get(y) == @named.get(x) and x < y)
-          or @could_omit_pair(places, weight, x, y)
+          or @covers_omitted_pair(places, weight, x, y)
       }
     }
 
@@ -232,7 +237,7 @@ fn Tally.covers_omitted_pairs(self, places: Map<Item, Size>, weight: Int) -> Boo
     for b, less_often in @named.nonzero {
       is_lesser = less_often < often or (less_often == often and b < a)
       if less_often <= left - often or not is_lesser or places.has(b) { continue }
-      if @together(a, b) < less_often - (left - often) { return false }
+      if @naming_both(a, b) < less_often - (left - often) { return false }
     }
   }
 
@@ -257,7 +262,7 @@ pub fn Tally.merge(edit self, other: Tally<Item>) {
 // Whether making one item of two that are never named together would leave no count negative, and
 // no place beyond the last. That's always so if the counts came from real rankings.
 pub fn Tally.can_join(self, a: Item, b: Item) -> Bool {
-  claim if @is_valid() and @are_apart(a, b) { result == @could_join(a, b) }
+  claim if @is_valid() and @are_apart(a, b) { result == @can_join_spec(a, b) }
 
   if @named.get(a) == 0 or @named.get(b) == 0 { return true }
 
@@ -267,7 +272,7 @@ pub fn Tally.can_join(self, a: Item, b: Item) -> Bool {
     if @placed.get(other, @named.nonzero.size) > 0 { return false }
     if other == a or other == b { continue }
 
-    named_without_either = @named_without(other, a) - @together(other, b)
+    named_without_either = @naming_only(other, a) - @naming_both(other, b)
     if not (0 <= named_without_either <= omitting_both) { return false }
   }
 
@@ -279,7 +284,7 @@ pub fn Tally.rename(edit self, from: Item, to: Item) {
   spec before = old self
   spec applies = before.is_valid() and before.are_apart(from, to)
   claim if applies { @is_renamed(before, from, to) }
-  claim if applies and before.could_join(from, to) { @is_valid() }
+  claim if applies and before.can_join_spec(from, to) { @is_valid() }
 
   for other, _ in @named.nonzero {
     invariant if applies { @above.is_sparse() and @level.is_sparse() }
@@ -314,7 +319,7 @@ pub fn Tally.rename(edit self, from: Item, to: Item) {
   @above.move_row(from, to)
   @placed.move_row(from, to)
   @named.move(from, to)
-  proof if applies and before.could_join(from, to) { renamed_is_valid(self, before, from, to) }
+  proof if applies and before.can_join_spec(from, to) { renamed_is_valid(self, before, from, to) }
 }
 
 fn lesser_first<Item: Ordered + Copy + Owned>(a: Item, b: Item) -> (Item, Item) {
@@ -414,7 +419,7 @@ fn Tally.places_match_defeats(self) -> Bool {
 
 // Two items can't be named together more often than either is named.
 fn Tally.has_room_for_pair(self, a: Item, b: Item, count: Int) -> Bool {
-  0 <= count <= min(@named_without(a, b), @named_without(b, a))
+  0 <= count <= min(@naming_only(a, b), @naming_only(b, a))
 }
 
 // The rest is for the claims above, and is never compiled.
@@ -433,8 +438,8 @@ pub spec fn Tally.net_lead(self, item: Item) -> Int {
   @above.row_total(item) - @above.column_total(item)
 }
 
-// This is `together`, for any counts at all.
-pub spec fn Tally.naming_both(self, a: Item, b: Item) -> Int {
+// This is `naming_both`, for any counts at all.
+pub spec fn Tally.naming_both_spec(self, a: Item, b: Item) -> Int {
   @above.get(a, b) + @above.get(b, a) + @level.get(a, b) + @level.get(b, a)
 }
 
@@ -448,11 +453,11 @@ pub spec fn Tally.pair_total(self, item: Item) -> Int {
 
 // The weight that omits both of two different items.
 spec fn Tally.omitting_both(self, a: Item, b: Item) -> Int {
-  @weight - @named.get(b) - @naming_only(a, b)
+  @weight - @named.get(b) - @naming_only_spec(a, b)
 }
 
-// This is `named_without`, for any counts at all, where that might overflow.
-spec fn Tally.naming_only(self, a: Item, b: Item) -> Int {
+// This is `naming_only`, for any counts at all, where that might overflow.
+spec fn Tally.naming_only_spec(self, a: Item, b: Item) -> Int {
   @named.get(a) - (@above.get(a, b) + @above.get(b, a) + @tied(a, b))
 }
 
@@ -534,7 +539,9 @@ pub spec fn Tally.is_sum(self, left: Tally<Item>, right: Tally<Item>) -> Bool {
 }
 
 // Two different items, which no ranking names together.
-pub spec fn Tally.are_apart(self, a: Item, b: Item) -> Bool { a != b and @naming_both(a, b) == 0 }
+pub spec fn Tally.are_apart(self, a: Item, b: Item) -> Bool {
+  a != b and @naming_both_spec(a, b) == 0
+}
 
 // This is `before`, with all that it says of `from` said of `to`.
 pub spec fn Tally.is_renamed(self, before: Tally<Item>, from: Item, to: Item) -> Bool {
@@ -572,30 +579,30 @@ pub spec fn Tally.is_renamed(self, before: Tally<Item>, from: Item, to: Item) ->
     }
 }
 
-pub spec fn Tally.could_join(self, a: Item, b: Item) -> Bool {
+pub spec fn Tally.can_join_spec(self, a: Item, b: Item) -> Bool {
   opaque
   @named.get(a) == 0 or @named.get(b) == 0 or every other, _ in @named.nonzero {
     @placed.get(other, @named.nonzero.size) == 0
       and (other == a
         or other == b
-        or 0 <= @naming_only(other, a) - @naming_both(other, b) <= @omitting_both(a, b))
+        or 0 <= @naming_only_spec(other, a) - @naming_both_spec(other, b) <= @omitting_both(a, b))
   }
 }
 
-pub spec fn Tally.could_hold(self, places: Map<Item, Size>, weight: Int) -> Bool {
+pub spec fn Tally.can_withdraw_spec(self, places: Map<Item, Size>, weight: Int) -> Bool {
   opaque
-  @could_hold_items(places, weight)
-    and @could_end_at(@items_left(places, weight), places, weight)
-    and @could_omit_pairs(places, weight)
+  @covers_items_spec(places, weight)
+    and @has_places_within_spec(@items_left(places, weight), places, weight)
+    and @covers_omitted_pairs_spec(places, weight)
 }
 
-spec fn Tally.could_hold_items(self, places: Map<Item, Size>, weight: Int) -> Bool {
+spec fn Tally.covers_items_spec(self, places: Map<Item, Size>, weight: Int) -> Bool {
   @weight >= weight
-    and (every a, place in places { @could_hold_item(places, weight, a, place) })
-    and every b, _ in @named.nonzero { places.has(b) or @could_omit(places, weight, b) }
+    and (every a, place in places { @covers_named_item(places, weight, a, place) })
+    and every b, _ in @named.nonzero { places.has(b) or @covers_omitted_item(places, weight, b) }
 }
 
-spec fn Tally.could_hold_item(
+spec fn Tally.covers_named_item(
   self,
   places: Map<Item, Size>,
   weight: Int,
@@ -608,11 +615,16 @@ spec fn Tally.could_hold_item(
   }
 }
 
-spec fn Tally.could_omit(self, places: Map<Item, Size>, weight: Int, b: Item) -> Bool {
-  @weight - @named.get(b) >= weight and every a, _ in places { @naming_only(a, b) >= weight }
+spec fn Tally.covers_omitted_item(self, places: Map<Item, Size>, weight: Int, b: Item) -> Bool {
+  @weight - @named.get(b) >= weight and every a, _ in places { @naming_only_spec(a, b) >= weight }
 }
 
-spec fn Tally.could_end_at(self, last_place: Int, places: Map<Item, Size>, weight: Int) -> Bool {
+spec fn Tally.has_places_within_spec(
+  self,
+  last_place: Int,
+  places: Map<Item, Size>,
+  weight: Int,
+) -> Bool {
   every a: Item {
     every place: Size {
       place <= last_place or @placed.get(a, place) <= share(places.get(a) == place, weight)
@@ -620,13 +632,13 @@ spec fn Tally.could_end_at(self, last_place: Int, places: Map<Item, Size>, weigh
   }
 }
 
-spec fn Tally.could_omit_pairs(self, places: Map<Item, Size>, weight: Int) -> Bool {
+spec fn Tally.covers_omitted_pairs_spec(self, places: Map<Item, Size>, weight: Int) -> Bool {
   every a, _ in @named.nonzero {
-    every b, _ in @named.nonzero { @could_omit_pair(places, weight, a, b) }
+    every b, _ in @named.nonzero { @covers_omitted_pair(places, weight, a, b) }
   }
 }
 
-spec fn Tally.could_omit_pair(
+spec fn Tally.covers_omitted_pair(
   self,
   places: Map<Item, Size>,
   weight: Int,

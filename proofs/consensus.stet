@@ -165,11 +165,14 @@ proof fn comparisons_add_up<Item: Key + Ordered + Copy + Owned>(table: Table<Ite
   prove items.sum(other => table.pair_formula(item, other))
     == items.size * table.last.named.get(item)
       + items.sum(other => table.last.named.get(other))
-      - items.sum(other => table.last.naming_both(item, other))
-      + items.sum(other => table.unjudged.naming_both(item, other))
+      - items.sum(other => table.last.naming_both_spec(item, other))
+      + items.sum(other => table.unjudged.naming_both_spec(item, other))
 }
 
 // How often two different items were compared.
 spec fn Table.pair_formula(self, a: Item, b: Item) -> Int {
-  @last.named.get(a) + @last.named.get(b) - @last.naming_both(a, b) + @unjudged.naming_both(a, b)
+  @last.named.get(a)
+    + @last.named.get(b)
+    - @last.naming_both_spec(a, b)
+    + @unjudged.naming_both_spec(a, b)
 }

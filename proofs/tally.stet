@@ -41,7 +41,7 @@ pub proof fn omitted_pairs_are_kept<Item: Key + Ordered + Copy + Owned>(
   weight: Int,
 ) {
   require before.is_valid(), after.is_valid(), after.is_plus(before, places, weight)
-  claim after.could_omit_pairs(places, weight)
+  claim after.covers_omitted_pairs_spec(places, weight)
 
   prove every a: Item {
     every b: Item { a == b or before.omitting_both(a, b) >= 0 }
@@ -82,7 +82,7 @@ proof fn renamed_is_valid<Item: Key + Ordered + Copy + Owned>(
   from: Item,
   to: Item,
 ) {
-  require before.is_valid(), before.are_apart(from, to), before.could_join(from, to)
+  require before.is_valid(), before.are_apart(from, to), before.can_join_spec(from, to)
   require after.is_sparse(), after.is_renamed(before, from, to)
   require every a: Item { after.placed.row_total(a) == after.named.get(a) }
   claim after.is_valid()
@@ -90,7 +90,7 @@ proof fn renamed_is_valid<Item: Key + Ordered + Copy + Owned>(
   renamed_pairs(after, before, from, to)
   counts_renamed_items(after.named, before.named, from, to)
   prove every a: Item {
-    every b: Item { after.naming_both(a, b) <= after.named.get(a) }
+    every b: Item { after.naming_both_spec(a, b) <= after.named.get(a) }
   } by {
     cases a == to
     cases b == to
@@ -113,7 +113,7 @@ proof fn renamed_is_valid<Item: Key + Ordered + Copy + Owned>(
 }
 
 // So `can_join` only refuses a rename that would leave an invalid tally.
-pub proof fn renamed_could_join<Item: Key + Ordered + Copy + Owned>(
+pub proof fn renamed_can_join<Item: Key + Ordered + Copy + Owned>(
   after: Tally<Item>,
   before: Tally<Item>,
   from: Item,
@@ -121,12 +121,12 @@ pub proof fn renamed_could_join<Item: Key + Ordered + Copy + Owned>(
 ) {
   require before.is_valid(), before.are_apart(from, to)
   require after.is_valid(), after.is_renamed(before, from, to)
-  claim before.could_join(from, to)
+  claim before.can_join_spec(from, to)
 
   renamed_pairs(after, before, from, to)
   counts_renamed_items(after.named, before.named, from, to)
   prove every other: Item {
-    after.naming_both(other, to) <= after.named.get(other)
+    after.naming_both_spec(other, to) <= after.named.get(other)
       and (other == to or after.omitting_both(other, to) >= 0)
   }
 
@@ -144,10 +144,10 @@ proof fn renamed_pairs<Item: Key + Ordered + Copy + Owned>(
   require before.is_in_range(), before.are_apart(from, to), after.is_renamed(before, from, to)
   claim every a: Item {
     every b: Item {
-      after.naming_both(a, b)
-        == share(a != from and b != from, before.naming_both(a, b))
-          + share(a == to and b != from, before.naming_both(from, b))
-          + share(b == to and a != from, before.naming_both(a, from))
+      after.naming_both_spec(a, b)
+        == share(a != from and b != from, before.naming_both_spec(a, b))
+          + share(a == to and b != from, before.naming_both_spec(from, b))
+          + share(b == to and a != from, before.naming_both_spec(a, from))
     }
   }
 }
@@ -176,7 +176,7 @@ pub proof fn Tally.leads_add_up(self, item: Item, items: [Item]) {
 pub proof fn Tally.pairs_add_up(self, item: Item, items: [Item]) {
   require @is_valid()
   require items.all_distinct(each => each), every each, _ in @named.nonzero { items.has(each) }
-  claim items.sum(other => @naming_both(item, other)) == @pair_total(item)
+  claim items.sum(other => @naming_both_spec(item, other)) == @pair_total(item)
 
   counts.lines_add_up(@above, item, items)
   counts.lines_add_up(@level, item, items)
