@@ -1,4 +1,4 @@
-// Lemmas for the claims in tally.stet.
+// Lemmas for the claims in tally.stet and tally/.
 part of tally
 
 pub proof fn same_tallies<Item: Key + Ordered + Copy + Owned>(a: Tally<Item>, b: Tally<Item>) {
