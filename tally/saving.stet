@@ -51,26 +51,18 @@ pub fn Tally.load(saved: SavedTally, items: [Item]) -> Tally<Item>? {
     tally.named.add(item, count)
   }
 
-  for (first, second, count) in saved.above {
+  for (winner, loser, count) in saved.above {
     invariant tally.is_sparse() and tally.is_in_range()
 
-    a = try items.get(first)
-    b = try items.get(second)
-    if a == b or not tally.has_room_for_pair(a, b, count) { return none }
-    tally.above.add(a, b, count)
+    if not tally.has_room_for_pair(items, winner, loser, count) { return none }
+    tally.above.add(items[winner], items[loser], count)
   }
 
   for (first, second, count) in saved.level {
     invariant tally.is_sparse() and tally.is_in_range()
 
-    a = try items.get(first)
-    b = try items.get(second)
-    if a == b or not tally.has_room_for_pair(a, b, count) { return none }
-
-    // A tie has its lesser item first, either as the items sorted when they were saved, or as they
-    // do now. The two differ if, say, an item's fields have been reordered.
-    if not (first < second or a < b) { return none }
-    (lesser, greater) = lesser_first(a, b)
+    if not tally.has_room_for_pair(items, first, second, count) { return none }
+    (lesser, greater) = try tied_items(items, first, second)
     tally.level.add(lesser, greater, count)
   }
 
@@ -80,6 +72,26 @@ pub fn Tally.load(saved: SavedTally, items: [Item]) -> Tally<Item>? {
   if not tally.has_places_within(tally.named.nonzero.size, Map(), 0) { return none }
   if not tally.covers_omitted_pairs(Map(), 0) { return none }
   tally
+}
+
+// Whether two indexes are those of different items, which could be named together `count` more
+// times. They can't be named together more often than either is named.
+fn Tally.has_room_for_pair(self, items: [Item], first: Int, second: Int, count: Int) -> Bool {
+  a = items.get(first) else return false
+  b = items.get(second) else return false
+  a != b and 0 <= count <= min(@naming_only(a, b), @naming_only(b, a))
+}
+
+// A saved tie's two items, in today's order. It has to give the lesser first, either as the items
+// sorted when they were saved, or as they do now. The two differ if, say, an item's fields have
+// been reordered.
+fn tied_items<Item: Ordered + Copy + Owned>(
+  items: [Item],
+  first: Int,
+  second: Int,
+) -> (Item, Item)? {
+  if not (first < second or items[first] < items[second]) { return none }
+  lesser_first(items[first], items[second])
 }
 
 // A ranking puts an item one place lower for each item above it, so the two add up alike. No add,
@@ -95,9 +107,4 @@ fn Tally.places_match_defeats(self) -> Bool {
   }
 
   unmatched.all((_, count) => count == 0)
-}
-
-// Two items can't be named together more often than either is named.
-fn Tally.has_room_for_pair(self, a: Item, b: Item, count: Int) -> Bool {
-  0 <= count <= min(@naming_only(a, b), @naming_only(b, a))
 }
