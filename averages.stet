@@ -29,7 +29,7 @@ pub fn Table.order_by_average(self) -> AverageOrder<Item> {
   points = @order_by_points().points
   comparisons = @comparisons()
   averages = items.map(item => Fraction.average(points[item], comparisons[item]))
-  order = AverageOrder { tiers: named(fractions.tiers(averages), items), points, comparisons }
+  order = AverageOrder { tiers: items_of(fractions.tiers(averages), items), points, comparisons }
 
   prove every a in 0..items.size {
     every b in 0..items.size {

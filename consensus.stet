@@ -7,6 +7,7 @@ part proofs/final_order
 
 import ./counts { Grid }
 import ./fractions { Fraction }
+import ./numbering { items_of, numbers_of }
 import ./ranking as rankings
 import ./tally { Tally, share }
 
@@ -252,26 +253,13 @@ pub fn Table.places(self, item: Item) -> List<Int>? {
 }
 
 fn Table.times_placed(self, item: Item, place: Size, last_place: Size) -> Int {
-  named = @last.placed.get(item, place) + @unjudged.placed.get(item, place)
-  if place == last_place { named + @last.omitting(item) } else { named }
+  times = @last.placed.get(item, place) + @unjudged.placed.get(item, place)
+  if place == last_place { times + @last.omitting(item) } else { times }
 }
 
 fn Table.item_count(self) -> Size {
   @last.named.nonzero.size
     + @unjudged.named.nonzero.count((item, _) => not @last.named.nonzero.has(item))
-}
-
-// Finds each item's index in a list.
-fn numbered<Item: Key + Copy + Owned>(items: [Item]) -> Map<Item, Int> {
-  claim if rankings.has_no_repeat(items) {
-    every number in 0..items.size { result.get(items[number]) == number }
-  }
-
-  claim every item, number in result { 0 <= number < items.size and items[number] == item }
-
-  var numbers = Map<Item, Int>()
-  for number, item in items { numbers[item] = number }
-  numbers
 }
 
 // The rest is for the claims above, and is never compiled.

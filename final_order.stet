@@ -60,14 +60,14 @@ pub fn Table.final_order(self, tie_breakers: [TieBreaker<Item>]) -> FinalOrder<I
   majority = @order_by_majority()
   rounds = tie_breaking.rounds(majority.strengths, marks)
   order = FinalOrder {
-    tiers: named(rounds.map(round => round.tier), items),
+    tiers: items_of(rounds.map(round => round.tier), items),
     majority,
     items,
     rounds,
   }
 
   proof tie_breaking.tiers_are_placed(order.rounds, order.majority.strengths, marks)
-  proof contenders_are_named(order, marks)
+  proof contenders_carry_over(order, marks)
   proof chains_are_followed(order)
   proof if @is_valid() { marks_settle(order, self, marks, tie_breakers) }
   prove every winner: Item {
@@ -82,7 +82,8 @@ pub fn Table.final_order(self, tie_breakers: [TieBreaker<Item>]) -> FinalOrder<I
 
 // The contenders that were passed over for `tiers[index]`, in ascending order.
 //
-// They're named only when asked for, since n items can be passed over n^2 / 2 times in all.
+// They're kept as numbers until they're asked for, since n items can be passed over n^2 / 2 times
+// in all.
 pub fn FinalOrder.passed_over(self, index: Int) -> List<PassedOver<Item>> {
   require 0 <= index < @tiers.size
   claim every each in result { @drops(index, each.item, each.tie_breaker) }

@@ -87,9 +87,9 @@ pub fn Table.order_by_majority(self) -> MajorityOrder<Item> {
   in_order = tiers.flat_map(tier => tier)
   proof permutation_all(in_order, range_list(0, items.size), number => 0 <= number < items.size)
   order = MajorityOrder {
-    tiers: named(tiers, items),
+    tiers: items_of(tiers, items),
     standings: in_order.map(number => standing(strengths, number, items[number])),
-    numbers: numbered(items),
+    numbers: numbers_of(items),
     strengths,
   }
 
@@ -101,7 +101,7 @@ pub fn Table.order_by_majority(self) -> MajorityOrder<Item> {
       }
     }
   } by {
-    tie_is_named(order, items, tiers[index], order.tiers[index], side)
+    tie_carries_over(order, items, tiers[index], order.tiers[index], side)
   }
 
   prove every number in 0..items.size {
@@ -110,7 +110,7 @@ pub fn Table.order_by_majority(self) -> MajorityOrder<Item> {
       and items.count(other => order.is_ahead(items[number], other))
         == chains.count_behind(order.strengths, number)
   } by {
-    counts_are_named(order, items, number)
+    counts_carry_over(order, items, number)
   }
 
   order
@@ -134,31 +134,6 @@ fn standing<Item: Owned>(strengths: [List<Int>], number: Int, take item: Item) -
     best_place: 1 + chains.count_ahead_of(strengths, number),
     worst_place: strengths.size - chains.count_behind(strengths, number),
   }
-}
-
-fn named<Item: Key + Copy + Owned>(tiers: [List<Int>], items: [Item]) -> List<List<Item>> {
-  claim result.size == tiers.size
-  claim every i in 0..tiers.size {
-    result[i].size == tiers[i].size
-      and every at in 0..tiers[i].size { result[i][at] == items[tiers[i][at]] }
-  }
-
-  claim if is_permutation(tiers.flat_map(tier => tier), range_list(0, items.size)) {
-    is_permutation(result.flat_map(tier => tier), items)
-  }
-
-  claim result.flat_map(tier => tier) == tiers.flat_map(tier => tier).map(number => items[number])
-
-  var named = List<List<Item>>()
-  for done, tier in tiers {
-    invariant named.flat_map(each => each)
-      == tiers[..done].flat_map(each => each).map(number => items[number])
-
-    named.push(tier.map(number => items[number]))
-  }
-
-  prove range_list(0, items.size).map(number => items[number]) == items
-  named
 }
 
 // The smallest margin in the strongest chain of majorities from one item to another. It's 0 if no

@@ -4,6 +4,7 @@ import ./consensus {
   AverageOrder, FinalOrder, HeadToHead, MajorityOrder, Omitted, PassedOver, PointsOrder, Ranking,
   SavedTable, Shortlist, Table, TieBreaker,
 }
+import ./numbering
 import ./ranking { flattened, has_no_repeat, is_level }
 import ./tally { Tally, same_tallies, share }
 
@@ -66,14 +67,15 @@ pub fn add_tiers(edit table: Table<Text>, tiers: [List<Text>], omitted: Omitted,
 pub spec fn counts_omitted(
   table: Table<Text>,
   before: Table<Text>,
-  named: [Text],
+  listed: [Text],
   omitted: Omitted,
   weight: Int,
 ) -> Bool {
   every a: Text {
     every b: Text {
-      named.has(b)
-        or (table.wins(a, b) == before.wins(a, b) + share(named.has(a) and omitted == :last, weight)
+      listed.has(b)
+        or (table.wins(a, b)
+            == before.wins(a, b) + share(listed.has(a) and omitted == :last, weight)
           and table.wins(b, a) == before.wins(b, a)
           and table.ties(a, b) == before.ties(a, b)
           and table.ties(b, a) == before.ties(b, a))
@@ -285,7 +287,7 @@ pub fn counts_fit(table: Table<Text>, a: Text, b: Text) -> [Int; 4] {
 pub fn majority_order(table: Table<Text>) -> MajorityOrder<Text> {
   proved require table.is_valid()
   claim never panics except [
-    consensus.named,
+    numbering.items_of,
     Table.margin,
     Tally.lead,
     chains.pass_through,

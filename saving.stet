@@ -14,7 +14,7 @@ pub SavedTable<Item: Bytes<For>> is Bytes
 pub Table<Item> is StandIn {
   fn stand_in(self) -> SavedTable<Item> {
     items = @items()
-    indexes = numbered(items)
+    indexes = numbers_of(items)
     SavedTable { items, last: @last.save(indexes), unjudged: @unjudged.save(indexes) }
   }
 

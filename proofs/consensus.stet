@@ -31,7 +31,7 @@ proof fn places_add_up<Item: Key + Ordered + Copy + Owned>(table: Table<Item>, i
 }
 
 // This carries `is_inseparable` over from a tier's numbers to its items.
-proof fn tie_is_named<Item: Key + Copy + Owned>(
+proof fn tie_carries_over<Item: Key + Copy + Owned>(
   order: MajorityOrder<Item>,
   items: [Item],
   numbers: [Int],
@@ -65,7 +65,8 @@ proof fn tie_is_named<Item: Key + Copy + Owned>(
   }
 }
 
-proof fn counts_are_named<Item: Key + Copy + Owned>(
+// This does the same for the counts of those that are ahead of an item, and behind it.
+proof fn counts_carry_over<Item: Key + Copy + Owned>(
   order: MajorityOrder<Item>,
   items: [Item],
   number: Int,

@@ -72,8 +72,11 @@ proof fn averages_are_listed<Item: Key + Copy + Owned>(order: AverageOrder<Item>
   }
 }
 
-// A final order is its rounds, with names for numbers.
-spec fn is_named<Item: Key + Copy + Owned>(order: FinalOrder<Item>, marks: [List<Int>]) -> Bool {
+// A final order is its rounds, with items for numbers.
+spec fn matches_rounds<Item: Key + Copy + Owned>(
+  order: FinalOrder<Item>,
+  marks: [List<Int>],
+) -> Bool {
   marks.size == order.items.size
     and order.majority.strengths.size == order.items.size
     and rankings.has_no_repeat(order.items)
@@ -91,11 +94,11 @@ spec fn is_named<Item: Key + Copy + Owned>(order: FinalOrder<Item>, marks: [List
     }
 }
 
-proof fn contenders_are_named<Item: Key + Copy + Owned>(
+proof fn contenders_carry_over<Item: Key + Copy + Owned>(
   order: FinalOrder<Item>,
   marks: [List<Int>],
 ) {
-  require is_named(order, marks)
+  require matches_rounds(order, marks)
   claim order.has_right_contenders()
 
   prove every index, tier in order.tiers {
@@ -146,7 +149,7 @@ proof fn marks_settle<Item: Key + Ordered + Copy + Owned>(
   marks: [List<Int>],
   tie_breakers: [TieBreaker<Item>],
 ) {
-  require is_named(order, marks), table.are_marks(marks, order.items, tie_breakers)
+  require matches_rounds(order, marks), table.are_marks(marks, order.items, tie_breakers)
   claim order.is_settled_by(table, order.items, tie_breakers)
 
   prove every round in order.rounds { round.is_fair(marks) }
