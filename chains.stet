@@ -15,10 +15,10 @@ pub fn strongest(links: [List<Int>], batch_size: Size = 16) -> List<List<Int>> {
       and every from in 0..links.size { are_chains(links, from, result[from], links.size) }
   }
 
-  var chains = copy links, start = 0
+  var strengths = copy links, start = 0
   while start < links.size {
     invariant if is_square(links) {
-      every from in 0..links.size { are_chains(links, from, chains[from], start) }
+      every from in 0..links.size { are_chains(links, from, strengths[from], start) }
     }
 
     end = min(start + batch_size, links.size)
@@ -27,19 +27,19 @@ pub fn strongest(links: [List<Int>], batch_size: Size = 16) -> List<List<Int>> {
       // Each item's chains have to pass through all the earlier items before others can use them.
       invariant batch.size == via - start and if is_square(links) { is_batch(links, start, batch) }
 
-      var onward = copy chains[via]
+      var onward = copy strengths[via]
       pass_through(edit onward, start, batch, proof_only(links), proof_only(via))
       batch.push(onward)
     }
 
     for from in 0..links.size {
-      pass_through(edit chains[from], start, batch, proof_only(links), proof_only(from))
+      pass_through(edit strengths[from], start, batch, proof_only(links), proof_only(from))
     }
 
     start = end
   }
 
-  chains
+  strengths
 }
 
 // Lets one item's chains pass through each item of a batch. The batch has those items' own chains,
@@ -67,64 +67,66 @@ simd fn extend(edit row: [Int], strength: Int, onward: [Int]) {
   for to in 0..row.size { row[to] = max(row[to], min(strength, onward[to])) }
 }
 
-pub fn outranks(chains: [List<Int>], a: Int, b: Int) -> Bool { chains[a][b] > chains[b][a] }
+pub fn outranks(strengths: [List<Int>], a: Int, b: Int) -> Bool {
+  strengths[a][b] > strengths[b][a]
+}
 
-pub fn count_ahead_of(chains: [List<Int>], item: Int) -> Size {
-  claim (result == 0) == every other in 0..chains.size { not is_ahead(chains, other, item) }
-  claim result == range_list(0, chains.size).count(other => is_ahead(chains, other, item))
+pub fn count_ahead_of(strengths: [List<Int>], item: Int) -> Size {
+  claim (result == 0) == every other in 0..strengths.size { not is_ahead(strengths, other, item) }
+  claim result == range_list(0, strengths.size).count(other => is_ahead(strengths, other, item))
 
   var count: Size = 0
-  for other in 0..chains.size {
-    if outranks(chains, other, item) { count += 1 }
+  for other in 0..strengths.size {
+    if outranks(strengths, other, item) { count += 1 }
   }
 
   count
 }
 
-pub fn count_behind(chains: [List<Int>], item: Int) -> Size {
-  claim result == range_list(0, chains.size).count(other => is_ahead(chains, item, other))
+pub fn count_behind(strengths: [List<Int>], item: Int) -> Size {
+  claim result == range_list(0, strengths.size).count(other => is_ahead(strengths, item, other))
 
   var count: Size = 0
-  for other in 0..chains.size {
-    if outranks(chains, item, other) { count += 1 }
+  for other in 0..strengths.size {
+    if outranks(strengths, item, other) { count += 1 }
   }
 
   count
 }
 
 // Lines the items up, and cuts the line wherever all that come before are ahead of all that follow.
-pub fn tiers(chains: [List<Int>]) -> List<List<Int>> {
-  claim is_permutation(result.flat_map(tier => tier), range_list(0, chains.size))
+pub fn tiers(strengths: [List<Int>]) -> List<List<Int>> {
+  claim is_permutation(result.flat_map(tier => tier), range_list(0, strengths.size))
   claim every tier in result {
-    every item in tier { 0 <= item < chains.size }
+    every item in tier { 0 <= item < strengths.size }
   }
 
-  claim are_separated(chains, result)
+  claim are_separated(strengths, result)
   claim every tier in result { tier.size > 0 }
-  claim if is_transitive(chains) {
-    every tier in result { is_inseparable(chains, tier) }
+  claim if is_transitive(strengths) {
+    every tier in result { is_inseparable(strengths, tier) }
   }
 
-  claim every winner in 0..chains.size {
-    if is_transitive(chains) and leads_all(chains, winner) {
+  claim every winner in 0..strengths.size {
+    if is_transitive(strengths) and leads_all(strengths, winner) {
       result.size > 0 and result[0] == [winner]
     }
   }
 
-  order = line_up(chains)
+  order = line_up(strengths)
   var tiers = List<List<Int>>(), start = 0
   while start < order.size {
     invariant 0 <= start <= order.size and tiers.flat_map(tier => tier) == order[..start]
     invariant every tier in tiers {
       every item in tier {
-        every later in start..order.size { is_ahead(chains, item, order[later]) }
+        every later in start..order.size { is_ahead(strengths, item, order[later]) }
       }
     }
 
-    invariant if start > 0 and leads_all(chains, order[0]) { tiers[0] == [order[0]] }
+    invariant if start > 0 and leads_all(strengths, order[0]) { tiers[0] == [order[0]] }
 
-    end = tier_end(chains, order, start)
-    proof if is_transitive(chains) { uncut_is_inseparable(chains, order, start, end) }
+    end = tier_end(strengths, order, start)
+    proof if is_transitive(strengths) { uncut_is_inseparable(strengths, order, start, end) }
     tiers.push(copy order[start..end])
     start = end
   }
@@ -133,41 +135,41 @@ pub fn tiers(chains: [List<Int>]) -> List<List<Int>> {
 }
 
 // An item has fewer ahead of it than any item that it's ahead of, so this order follows the chains.
-fn line_up(chains: [List<Int>]) -> List<Int> {
-  claim if is_transitive(chains) { follows_chains(chains, result) }
-  claim is_permutation(result, range_list(0, chains.size)) and result.size == chains.size
+fn line_up(strengths: [List<Int>]) -> List<Int> {
+  claim if is_transitive(strengths) { follows_chains(strengths, result) }
+  claim is_permutation(result, range_list(0, strengths.size)) and result.size == strengths.size
   claim every j in 0..result.size {
-    0 <= result[j] < chains.size and every i in 0..j { result[i] != result[j] }
+    0 <= result[j] < strengths.size and every i in 0..j { result[i] != result[j] }
   }
 
-  claim every winner in 0..chains.size {
-    if is_transitive(chains) and leads_all(chains, winner) { result[0] == winner }
+  claim every winner in 0..strengths.size {
+    if is_transitive(strengths) and leads_all(strengths, winner) { result[0] == winner }
   }
 
-  ahead = List.filled_by(chains.size, item => count_ahead_of(chains, item))
-  var order = List.filled_by(chains.size, item => Int(item))
+  ahead = List.filled_by(strengths.size, item => count_ahead_of(strengths, item))
+  var order = List.filled_by(strengths.size, item => Int(item))
   order.sort_by(item => ahead[item])
-  prove every a in 0..chains.size {
-    every b in 0..chains.size {
-      if is_transitive(chains) and is_ahead(chains, a, b) { ahead[a] < ahead[b] }
+  prove every a in 0..strengths.size {
+    every b in 0..strengths.size {
+      if is_transitive(strengths) and is_ahead(strengths, a, b) { ahead[a] < ahead[b] }
     }
   } by {
-    if is_transitive(chains) { fewer_are_ahead(chains, a, b) }
+    if is_transitive(strengths) { fewer_are_ahead(strengths, a, b) }
   }
 
   order
 }
 
 // A tier takes in everything up to the last item that one of its members isn't ahead of.
-fn tier_end(chains: [List<Int>], order: [Int], start: Size) -> Size {
+fn tier_end(strengths: [List<Int>], order: [Int], start: Size) -> Size {
   require start < order.size
   claim start < result <= order.size
   claim every i in start..result {
-    every j in result..order.size { is_ahead(chains, order[i], order[j]) }
+    every j in result..order.size { is_ahead(strengths, order[i], order[j]) }
   }
 
-  claim every cut in start + 1..result { is_bridged(chains, order, start, cut, result) }
-  claim if every j in start + 1..order.size { is_ahead(chains, order[start], order[j]) } {
+  claim every cut in start + 1..result { is_bridged(strengths, order, start, cut, result) }
+  claim if every j in start + 1..order.size { is_ahead(strengths, order[start], order[j]) } {
     result == start + 1
   }
 
@@ -176,15 +178,15 @@ fn tier_end(chains: [List<Int>], order: [Int], start: Size) -> Size {
     // This is why the loop ends.
     invariant start <= member <= end <= order.size
     invariant every i in start..member {
-      every j in end..order.size { is_ahead(chains, order[i], order[j]) }
+      every j in end..order.size { is_ahead(strengths, order[i], order[j]) }
     }
 
     // The tier only grows to keep a pair together, so it can't be cut anywhere.
-    invariant every cut in start + 1..end { is_bridged(chains, order, start, cut, end) }
+    invariant every cut in start + 1..end { is_bridged(strengths, order, start, cut, end) }
     decreases order.size - member
 
     for later in end..order.size {
-      if not outranks(chains, order[member], order[later]) { end = later + 1 }
+      if not outranks(strengths, order[member], order[later]) { end = later + 1 }
     }
 
     member += 1
@@ -246,50 +248,50 @@ spec fn is_batch(links: [List<Int>], start: Int, batch: [List<Int>]) -> Bool {
   }
 }
 
-pub spec fn is_ahead(chains: [List<Int>], a: Int, b: Int) -> Bool {
-  0 <= a < chains.size
-    and 0 <= b < chains.size
-    and b < chains[a].size
-    and a < chains[b].size
-    and chains[a][b] > chains[b][a]
+pub spec fn is_ahead(strengths: [List<Int>], a: Int, b: Int) -> Bool {
+  0 <= a < strengths.size
+    and 0 <= b < strengths.size
+    and b < strengths[a].size
+    and a < strengths[b].size
+    and strengths[a][b] > strengths[b][a]
 }
 
-pub spec fn leads_all(chains: [List<Int>], winner: Int) -> Bool {
-  every other in 0..chains.size { other == winner or is_ahead(chains, winner, other) }
+pub spec fn leads_all(strengths: [List<Int>], winner: Int) -> Bool {
+  every other in 0..strengths.size { other == winner or is_ahead(strengths, winner, other) }
 }
 
-pub spec fn are_separated(chains: [List<Int>], tiers: [List<Int>]) -> Bool {
+pub spec fn are_separated(strengths: [List<Int>], tiers: [List<Int>]) -> Bool {
   every j in 0..tiers.size {
     every i in 0..j {
       every a in tiers[i] {
-        every b in tiers[j] { is_ahead(chains, a, b) }
+        every b in tiers[j] { is_ahead(strengths, a, b) }
       }
     }
   }
 }
 
 // Being ahead carries over, so it never goes round in a circle.
-pub spec fn is_transitive(chains: [List<Int>]) -> Bool {
+pub spec fn is_transitive(strengths: [List<Int>]) -> Bool {
   opaque
-  is_square(chains) and every a in 0..chains.size {
-    every b in 0..chains.size {
-      every c in 0..chains.size {
-        if is_ahead(chains, a, b) and is_ahead(chains, b, c) { is_ahead(chains, a, c) }
+  is_square(strengths) and every a in 0..strengths.size {
+    every b in 0..strengths.size {
+      every c in 0..strengths.size {
+        if is_ahead(strengths, a, b) and is_ahead(strengths, b, c) { is_ahead(strengths, a, c) }
       }
     }
   }
 }
 
-spec fn follows_chains(chains: [List<Int>], order: [Int]) -> Bool {
+spec fn follows_chains(strengths: [List<Int>], order: [Int]) -> Bool {
   every j in 0..order.size {
-    every i in 0..j { not is_ahead(chains, order[j], order[i]) }
+    every i in 0..j { not is_ahead(strengths, order[j], order[i]) }
   }
 }
 
 // In order[start..end], some item before the cut isn't ahead of one after it.
-spec fn is_bridged(chains: [List<Int>], order: [Int], start: Int, cut: Int, end: Int) -> Bool {
+spec fn is_bridged(strengths: [List<Int>], order: [Int], start: Int, cut: Int, end: Int) -> Bool {
   any i in start..cut {
-    any j in cut..end { not is_ahead(chains, order[i], order[j]) }
+    any j in cut..end { not is_ahead(strengths, order[i], order[j]) }
   }
 }
 
@@ -297,17 +299,19 @@ spec fn is_bridged(chains: [List<Int>], order: [Int], start: Int, cut: Int, end:
 pub spec data Group { inside: List<Bool> }
 
 // The chains separate each of a tier's items in the group from each of the tier's others.
-pub spec fn Group.splits(self, chains: [List<Int>], tier: [Int]) -> Bool {
-  @inside.size == chains.size and every a in tier {
-    every b in tier { @inside[a] == @inside[b] or chains[a][b] != chains[b][a] }
+pub spec fn Group.splits(self, strengths: [List<Int>], tier: [Int]) -> Bool {
+  @inside.size == strengths.size and every a in tier {
+    every b in tier {
+      @inside[a] == @inside[b] or strengths[a][b] != strengths[b][a]
+    }
   }
 }
 
 // However a tier is divided in two, the chains leave some pair across the divide unseparated.
-pub spec fn is_inseparable(chains: [List<Int>], tier: [Int]) -> Bool {
+pub spec fn is_inseparable(strengths: [List<Int>], tier: [Int]) -> Bool {
   opaque
   every group: Group {
-    if group.splits(chains, tier) {
+    if group.splits(strengths, tier) {
       every item in tier { group.inside[item] == group.inside[tier[0]] }
     }
   }

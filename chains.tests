@@ -1,16 +1,17 @@
 import random
 
 fn plain_strongest(links: [List<Int>]) -> List<List<Int>> {
-  var chains = copy links
+  var strengths = copy links
   for via in 0..links.size {
     for from in 0..links.size {
       for to in 0..links.size {
-        chains[from][to] = max(chains[from][to], min(chains[from][via], chains[via][to]))
+        strengths[from][to] =
+          max(strengths[from][to], min(strengths[from][via], strengths[via][to]))
       }
     }
   }
 
-  chains
+  strengths
 }
 
 type Count = Int where 0 <= it <= 40

@@ -2,41 +2,46 @@
 part of chains
 
 // Whatever is ahead of `a` is ahead of `b` too, and so is `a` itself.
-proof fn fewer_are_ahead(chains: [List<Int>], a: Int, b: Int) {
-  require is_square(chains), is_transitive(chains), 0 <= a < chains.size, 0 <= b < chains.size
-  claim if is_ahead(chains, a, b) {
-    range_list(0, chains.size).count(other => is_ahead(chains, other, a))
-      < range_list(0, chains.size).count(other => is_ahead(chains, other, b))
+proof fn fewer_are_ahead(strengths: [List<Int>], a: Int, b: Int) {
+  require is_square(strengths),
+    is_transitive(strengths),
+    0 <= a < strengths.size,
+    0 <= b < strengths.size
+  claim if is_ahead(strengths, a, b) {
+    range_list(0, strengths.size).count(other => is_ahead(strengths, other, a))
+      < range_list(0, strengths.size).count(other => is_ahead(strengths, other, b))
   }
 }
 
-proof fn uncut_is_inseparable(chains: [List<Int>], order: [Int], start: Int, end: Int) {
-  require is_square(chains), is_transitive(chains), every item in order { 0 <= item < chains.size }
-  require follows_chains(chains, order), 0 <= start < end <= order.size
-  require every cut in start + 1..end { is_bridged(chains, order, start, cut, end) }
-  claim is_inseparable(chains, order[start..end])
+proof fn uncut_is_inseparable(strengths: [List<Int>], order: [Int], start: Int, end: Int) {
+  require is_square(strengths),
+    is_transitive(strengths),
+    every item in order { 0 <= item < strengths.size }
+  require follows_chains(strengths, order), 0 <= start < end <= order.size
+  require every cut in start + 1..end { is_bridged(strengths, order, start, cut, end) }
+  claim is_inseparable(strengths, order[start..end])
 
   // The first item on the other side would lie between the two that bridge the cut before it, and
   // one of those would then be ahead of the other after all.
   prove every group: Group {
-    if group.splits(chains, order[start..end]) {
+    if group.splits(strengths, order[start..end]) {
       every i in start..end { group.inside[order[i]] == group.inside[order[start]] }
     }
   }
 }
 
 // Two chains that meet make a chain, and that's why being ahead carries over.
-pub proof fn strongest_is_transitive(links: [List<Int>], chains: [List<Int>]) {
-  require is_square(links), is_square(chains), chains.size == links.size
-  require every from in 0..links.size { are_chains(links, from, chains[from], links.size) }
-  claim is_transitive(chains)
+pub proof fn strongest_is_transitive(links: [List<Int>], strengths: [List<Int>]) {
+  require is_square(links), is_square(strengths), strengths.size == links.size
+  require every from in 0..links.size { are_chains(links, from, strengths[from], links.size) }
+  claim is_transitive(strengths)
 
-  prove every a in 0..chains.size {
-    every b in 0..chains.size {
-      every c in 0..chains.size { chains[a][c] >= min(chains[a][b], chains[b][c]) }
+  prove every a in 0..strengths.size {
+    every b in 0..strengths.size {
+      every c in 0..strengths.size { strengths[a][c] >= min(strengths[a][b], strengths[b][c]) }
     }
   } by {
-    chains_join(links, chains[a], chains[b], a, b, c)
+    chains_join(links, strengths[a], strengths[b], a, b, c)
   }
 }
 
@@ -54,19 +59,19 @@ proof fn chains_join(links: [List<Int>], from_a: [Int], from_b: [Int], a: Int, b
 }
 
 // No chain leads to an item that no link leads to, so its own links put it ahead.
-pub proof fn unbeaten_leads_all(links: [List<Int>], chains: [List<Int>], winner: Int) {
-  require is_square(links), chains.size == links.size, 0 <= winner < links.size
-  require every from in 0..links.size { are_chains(links, from, chains[from], links.size) }
+pub proof fn unbeaten_leads_all(links: [List<Int>], strengths: [List<Int>], winner: Int) {
+  require is_square(links), strengths.size == links.size, 0 <= winner < links.size
+  require every from in 0..links.size { are_chains(links, from, strengths[from], links.size) }
   require every other in 0..links.size {
     other == winner or (links[winner][other] > 0 and links[other][winner] == 0)
   }
 
-  claim leads_all(chains, winner)
+  claim leads_all(strengths, winner)
 
   fence = Fence { inside: range_list(0, links.size).map(item => item != winner), strength: 0 }
   prove fence.holds(links)
-  prove every other in 0..links.size { other == winner or is_ahead(chains, winner, other) } by {
-    prove invents_no_chain(links, other, chains[other])
-    prove misses_no_chain(links, winner, chains[winner], links.size)
+  prove every other in 0..links.size { other == winner or is_ahead(strengths, winner, other) } by {
+    prove invents_no_chain(links, other, strengths[other])
+    prove misses_no_chain(links, winner, strengths[winner], links.size)
   }
 }
