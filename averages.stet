@@ -10,7 +10,7 @@ pub data AverageOrder<Item: Key> {
 
 // The points are those of `order_by_points`.
 pub fn Table.order_by_average(self) -> AverageOrder<Item> {
-  claim is_permutation(result.tiers.flat_map(tier => tier), @items()) and result.is_by_average()
+  claim is_permutation(flattened(result.tiers), @items()) and result.is_by_average()
   claim every item: Item {
     result.points.has(item) == @has(item) and result.comparisons.has(item) == @has(item)
   }

@@ -2,6 +2,8 @@
 
 part proofs/chains
 
+import ./lists { flattened }
+
 // Given the strength of the link from each item to each other, or 0 where there's none, returns the
 // strength of the strongest chain.
 //
@@ -96,7 +98,7 @@ pub fn count_behind(strengths: [List<Int>], item: Int) -> Size {
 
 // Lines the items up, and cuts the line wherever all that come before are ahead of all that follow.
 pub fn tiers(strengths: [List<Int>]) -> List<List<Int>> {
-  claim is_permutation(result.flat_map(tier => tier), range_list(0, strengths.size))
+  claim is_permutation(flattened(result), range_list(0, strengths.size))
   claim every tier in result {
     every item in tier { 0 <= item < strengths.size }
   }
@@ -116,7 +118,7 @@ pub fn tiers(strengths: [List<Int>]) -> List<List<Int>> {
   order = line_up(strengths)
   var tiers = List<List<Int>>(), start = 0
   while start < order.size {
-    invariant 0 <= start <= order.size and tiers.flat_map(tier => tier) == order[..start]
+    invariant 0 <= start <= order.size and flattened(tiers) == order[..start]
     invariant every tier in tiers {
       every item in tier {
         every later in start..order.size { is_ahead(strengths, item, order[later]) }

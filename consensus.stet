@@ -7,6 +7,7 @@ part proofs/final_order
 
 import ./counts { Grid }
 import ./fractions { Fraction }
+import ./lists { flattened, has_no_repeat }
 import ./numbering { items_of, numbers_of }
 import ./ranking as rankings
 import ./tally { Tally, share }

@@ -35,7 +35,7 @@ pub fn Table.final_order(self, tie_breakers: [TieBreaker<Item>]) -> FinalOrder<I
 
   // Each item appears once, and each tier has some, in ascending order.
   spec all = @items()
-  claim if succeeds { is_permutation(result.tiers.flat_map(tier => tier), all) }
+  claim if succeeds { is_permutation(flattened(result.tiers), all) }
   claim if succeeds {
     every tier in result.tiers { tier.size > 0 and tier.strictly_sorted((a, b) => a < b) }
   }
@@ -134,7 +134,7 @@ fn Table.marks(self, items: [Item], tie_breakers: [TieBreaker<Item>]) -> List<Li
 
 fn Table.tiers_by(self, tie_breaker: TieBreaker<Item>) -> List<List<Item>> {
   spec all = @items()
-  claim rankings.has_no_repeat(rankings.flattened(result)) == not has_repeat(tie_breaker)
+  claim has_no_repeat(flattened(result)) == not has_repeat(tie_breaker)
   claim if @is_valid() {
     every a in all {
       every b in all {
@@ -165,7 +165,7 @@ fn Table.tiers_by(self, tie_breaker: TieBreaker<Item>) -> List<List<Item>> {
 
 // Each item's place in some tiers. Those that they omit share the place after the last.
 fn places_among<Item: Key + Copy + Owned>(items: [Item], tiers: [List<Item>]) -> List<Int> {
-  claim succeeds == rankings.has_no_repeat(rankings.flattened(tiers))
+  claim succeeds == has_no_repeat(flattened(tiers))
   claim if succeeds { result.size == items.size }
   claim if succeeds {
     every a in 0..items.size {
@@ -191,7 +191,7 @@ fn places_among<Item: Key + Copy + Owned>(items: [Item], tiers: [List<Item>]) ->
 // The rest is for the claims above, and is never compiled.
 
 pub spec fn has_repeat<Item: Key + Copy + Owned>(tie_breaker: TieBreaker<Item>) -> Bool {
-  tie_breaker is :casting(tiers) and not rankings.has_no_repeat(rankings.flattened(tiers))
+  tie_breaker is :casting(tiers) and not has_no_repeat(flattened(tiers))
 }
 
 // Whether `a` does better than `b` by a tie-breaker. `all` is the table's items.

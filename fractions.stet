@@ -1,6 +1,7 @@
 // Orders fractions exactly, however large their parts are.
 
 import big { Integer }
+import ./lists { flattened }
 
 pub data Fraction { numerator: i128, denominator: i128 } where denominator > 0
 
@@ -24,7 +25,7 @@ fn product(a: i128, b: i128) -> Integer { Integer.from_i128(a).mul(Integer.from_
 
 // The fractions' indexes, highest first. Equal fractions share a tier, in the order given.
 pub fn tiers(fractions: [Fraction]) -> List<List<Int>> {
-  claim is_permutation(result.flat_map(tier => tier), range_list(0, fractions.size))
+  claim is_permutation(flattened(result), range_list(0, fractions.size))
   claim every tier in result {
     tier.size > 0 and every index in tier { 0 <= index < fractions.size }
   }
@@ -40,7 +41,7 @@ pub fn tiers(fractions: [Fraction]) -> List<List<Int>> {
   order = highest_first(fractions)
   var tiers = List<List<Int>>(), start = 0
   while start < order.size {
-    invariant 0 <= start <= order.size and tiers.flat_map(tier => tier) == order[..start]
+    invariant 0 <= start <= order.size and flattened(tiers) == order[..start]
     invariant every tier in tiers {
       every index in tier {
         0 <= index < fractions.size and every later in start..order.size {

@@ -59,10 +59,10 @@ pub fn Table.order_by_majority(self) -> MajorityOrder<Item> {
   }
 
   // Each item appears once.
-  claim is_permutation(result.tiers.flat_map(tier => tier), @items())
+  claim is_permutation(flattened(result.tiers), @items())
 
   // Its standing leaves room for just the items that are ahead of it, and those that are behind.
-  claim result.standings.map(each => each.item) == result.tiers.flat_map(tier => tier)
+  claim result.standings.map(each => each.item) == flattened(result.tiers)
   claim every each in result.standings {
     each.best_place == 1 + all.count(other => result.is_ahead(other, each.item))
       and each.worst_place == all.size - all.count(other => result.is_ahead(each.item, other))

@@ -1,7 +1,7 @@
 // The orders are worked out on numbers, and a saved table uses them too. An item's number is its
 // index in a list of all the items. These go from items to numbers, and back.
 
-import ./ranking { has_no_repeat }
+import ./lists { flattened, has_no_repeat }
 
 // Each item's number.
 pub fn numbers_of<Item: Key + Copy + Owned>(items: [Item]) -> Map<Item, Int> {
@@ -24,16 +24,15 @@ pub fn items_of<Item: Key + Copy + Owned>(tiers: [List<Int>], items: [Item]) -> 
       and every at in 0..tiers[i].size { result[i][at] == items[tiers[i][at]] }
   }
 
-  claim if is_permutation(tiers.flat_map(tier => tier), range_list(0, items.size)) {
-    is_permutation(result.flat_map(tier => tier), items)
+  claim if is_permutation(flattened(tiers), range_list(0, items.size)) {
+    is_permutation(flattened(result), items)
   }
 
-  claim result.flat_map(tier => tier) == tiers.flat_map(tier => tier).map(number => items[number])
+  claim flattened(result) == flattened(tiers).map(number => items[number])
 
   var item_tiers = List<List<Item>>()
   for done, tier in tiers {
-    invariant item_tiers.flat_map(each => each)
-      == tiers[..done].flat_map(each => each).map(number => items[number])
+    invariant flattened(item_tiers) == flattened(tiers[..done]).map(number => items[number])
 
     item_tiers.push(tier.map(number => items[number]))
   }

@@ -126,7 +126,7 @@ pub spec fn Table.pay(self, item: Item, scale: [Int], last_place: Size) -> Int {
 // Each item is listed once. Two share a tier if they have the same points, and otherwise the one
 // with more comes first.
 pub spec fn PointsOrder.is_by_points<Item: Key + Copy + Owned>(self) -> Bool {
-  is_permutation(@tiers.flat_map(tier => tier), @points.keys())
+  is_permutation(flattened(@tiers), @points.keys())
     and (every tier in @tiers {
       tier.size > 0 and every item in tier { @points.get(item) == @points.get(tier[0]) }
     })

@@ -4,8 +4,9 @@ import ./consensus {
   AverageOrder, FinalOrder, HeadToHead, MajorityOrder, Omitted, PassedOver, PointsOrder, Ranking,
   SavedTable, Shortlist, Table, TieBreaker,
 }
+import ./lists { flattened, has_no_repeat }
 import ./numbering
-import ./ranking { flattened, has_no_repeat, is_level }
+import ./ranking { is_level }
 import ./tally { Tally, same_tallies, share }
 
 // From a list as the user wrote it to the table's answers, with no Ranking in between.

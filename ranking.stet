@@ -1,5 +1,7 @@
 // One judge's list, checked and ready to be counted.
 
+import ./lists { flattened, has_no_repeat }
+
 // How a list treats the items that it leaves out.
 pub type Omitted =
   | last      // They lose to every item that it names.
@@ -86,14 +88,6 @@ pub fn places_in<Item: Key + Copy + Owned>(tiers: [List<Item>]) -> Map<Item, Siz
 }
 
 // The rest is for claims, and is never compiled.
-
-pub spec fn flattened<Item: Exact>(tiers: [List<Item>]) -> [Item] { tiers.flat_map(tier => tier) }
-
-pub spec fn has_no_repeat<Item: Exact>(items: [Item]) -> Bool {
-  every j in 0..items.size {
-    every i in 0..j { items[i] != items[j] }
-  }
-}
 
 // Just the tiers' items have places, and each comes straight after all those in earlier tiers.
 pub spec fn are_places_of<Item: Key + Copy + Owned>(

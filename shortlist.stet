@@ -41,13 +41,12 @@ pub fn FinalOrder.shortlist(self, seats: Int) -> Shortlist<Item> {
 // How many whole tiers fit, from the top.
 fn tiers_within<Item: Key + Copy + Owned>(tiers: [List<Item>], seats: Int) -> Size {
   require seats >= 0
-  claim result <= tiers.size and rankings.flattened(tiers[..result]).size <= seats
-  claim result == tiers.size
-    or rankings.flattened(tiers[..result]).size + tiers[result].size > seats
+  claim result <= tiers.size and flattened(tiers[..result]).size <= seats
+  claim result == tiers.size or flattened(tiers[..result]).size + tiers[result].size > seats
 
   var open_seats = seats
   for count, tier in tiers {
-    invariant 0 <= open_seats == seats - rankings.flattened(tiers[..count]).size
+    invariant 0 <= open_seats == seats - flattened(tiers[..count]).size
 
     if tier.size > open_seats { return count }
     open_seats -= tier.size
@@ -67,7 +66,7 @@ pub spec fn Shortlist.stops_after<Item: Key + Copy + Owned>(
   seats: Int,
 ) -> Bool {
   0 <= count <= tiers.size
-    and @seated.map(seat => seat.item) == rankings.flattened(tiers[..count])
+    and @seated.map(seat => seat.item) == flattened(tiers[..count])
     and (count == tiers.size or @seated.size + tiers[count].size > seats)
     and if count < tiers.size and @seated.size < seats {
       @tied == tiers[count] and @open_seats == seats - @seated.size

@@ -7,7 +7,8 @@
 part tally/withdrawing, tally/renaming, tally/saving, proofs/tally
 
 import ./counts { Counts, Grid, fewer_keys }
-import ./ranking { Ranking, has_no_repeat, is_above, is_level }
+import ./lists { has_no_repeat }
+import ./ranking { Ranking, is_above, is_level }
 
 // Each count is the total weight of the rankings that it describes.
 pub type Tally<Item: Key + Ordered + Copy + Owned> {

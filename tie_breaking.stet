@@ -3,6 +3,7 @@
 part proofs/tie_breaking
 
 import ./chains
+import ./lists { flattened }
 
 // How one tier was filled. Both lists are in ascending order.
 pub data Round {

@@ -90,7 +90,7 @@ proof fn runs_descend<Item: Key + Copy + Owned>(items: [Item], points: Map<Item,
   }
 
   spec runs = items.chunks_by(item => points[item])
-  claim rankings.flattened(runs) == items
+  claim flattened(runs) == items
   claim every run in runs {
     every item in run { items.has(item) and points.get(item) == points.get(run[0]) }
   }

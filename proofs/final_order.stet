@@ -2,7 +2,7 @@
 part of consensus
 
 proof fn tiers_are_apart<Item: Key + Copy + Owned>(tiers: [List<Item>]) {
-  require rankings.has_no_repeat(rankings.flattened(tiers))
+  require has_no_repeat(flattened(tiers))
   claim every j in 0..tiers.size {
     every i in 0..j {
       every item in tiers[i] { not tiers[j].has(item) }
@@ -25,8 +25,8 @@ proof fn places_follow_tiers<Item: Key + Copy + Owned>(
     if tiers.find_where(tier => tier.has(b)) is some(j) {
       later_tier_starts_later(tiers, i, j)
       later_tier_starts_later(tiers, j, i)
-      prove places[a] == 1 + rankings.flattened(tiers[..i]).size
-      prove places[b] == 1 + rankings.flattened(tiers[..j]).size
+      prove places[a] == 1 + flattened(tiers[..i]).size
+      prove places[b] == 1 + flattened(tiers[..j]).size
       prove (places[a] < places[b]) == (i < j)
     }
   }
@@ -35,7 +35,7 @@ proof fn places_follow_tiers<Item: Key + Copy + Owned>(
 proof fn later_tier_starts_later<Item: Key + Copy + Owned>(tiers: [List<Item>], i: Int, j: Int) {
   require 0 <= i < tiers.size, 0 <= j < tiers.size
   claim if i < j {
-    rankings.flattened(tiers[..i]).size + tiers[i].size <= rankings.flattened(tiers[..j]).size
+    flattened(tiers[..i]).size + tiers[i].size <= flattened(tiers[..j]).size
   }
 
   // All of tier i comes before tier j.
@@ -46,7 +46,7 @@ proof fn later_tier_starts_later<Item: Key + Copy + Owned>(tiers: [List<Item>], 
 
 proof fn points_are_listed<Item: Key + Copy + Owned>(order: PointsOrder<Item>) {
   require order.is_by_points()
-  claim rankings.has_no_repeat(rankings.flattened(order.tiers))
+  claim has_no_repeat(flattened(order.tiers))
   claim every a, points in order.points {
     every b, other_points in order.points {
       lists_above(order.tiers, a, b) == (points > other_points)
@@ -59,10 +59,8 @@ proof fn points_are_listed<Item: Key + Copy + Owned>(order: PointsOrder<Item>) {
 }
 
 proof fn averages_are_listed<Item: Key + Copy + Owned>(order: AverageOrder<Item>, items: [Item]) {
-  require order.is_by_average(),
-    is_permutation(rankings.flattened(order.tiers), items),
-    rankings.has_no_repeat(items)
-  claim rankings.has_no_repeat(rankings.flattened(order.tiers))
+  require order.is_by_average(), is_permutation(flattened(order.tiers), items), has_no_repeat(items)
+  claim has_no_repeat(flattened(order.tiers))
   claim every a in items {
     every b in items { lists_above(order.tiers, a, b) == order.is_higher(a, b) }
   }
@@ -79,7 +77,7 @@ spec fn matches_rounds<Item: Key + Copy + Owned>(
 ) -> Bool {
   marks.size == order.items.size
     and order.majority.strengths.size == order.items.size
-    and rankings.has_no_repeat(order.items)
+    and has_no_repeat(order.items)
     and tie_breaking.are_rounds(order.rounds, order.majority.strengths, marks)
     and order.tiers.size == order.rounds.size
     and (every index, tier in order.tiers {
@@ -126,21 +124,20 @@ proof fn contenders_carry_over<Item: Key + Copy + Owned>(
 
 // An item contends for its own tier, so all that are ahead of it were placed earlier.
 proof fn chains_are_followed<Item: Key + Copy + Owned>(order: FinalOrder<Item>) {
-  require order.has_right_contenders(), rankings.has_no_repeat(order.items)
-  require is_permutation(rankings.flattened(order.tiers), order.items)
+  require order.has_right_contenders(), has_no_repeat(order.items)
+  require is_permutation(flattened(order.tiers), order.items)
   claim order.follows_chains()
 }
 
 proof fn leader_is_first<Item: Key + Copy + Owned>(order: FinalOrder<Item>, winner: Item) {
-  require order.follows_chains(), rankings.has_no_repeat(order.items), order.items.has(winner)
-  require is_permutation(rankings.flattened(order.tiers), order.items),
+  require order.follows_chains(), has_no_repeat(order.items), order.items.has(winner)
+  require is_permutation(flattened(order.tiers), order.items),
     every tier in order.tiers { tier.size > 0 }
   require every other in order.items { other == winner or order.majority.is_ahead(winner, other) }
   claim order.tiers.size > 0 and order.tiers[0] == [winner]
 
-  prove rankings.flattened(order.tiers) == order.tiers[0] + rankings.flattened(order.tiers[1..])
-  prove order.tiers[0].size < 2
-    or rankings.flattened(order.tiers)[0] != rankings.flattened(order.tiers)[1]
+  prove flattened(order.tiers) == order.tiers[0] + flattened(order.tiers[1..])
+  prove order.tiers[0].size < 2 or flattened(order.tiers)[0] != flattened(order.tiers)[1]
 }
 
 proof fn marks_settle<Item: Key + Ordered + Copy + Owned>(
@@ -190,7 +187,7 @@ proof fn majority_leader_is_ahead<Item: Key + Copy + Owned>(
 ) {
   require order.tiers.size > 0,
     order.tiers[0] == [winner],
-    is_permutation(rankings.flattened(order.tiers), items)
+    is_permutation(flattened(order.tiers), items)
   require every j in 1..order.tiers.size {
     every other in order.tiers[j] { order.is_ahead(winner, other) }
   }
@@ -204,7 +201,7 @@ internal proof fn whole_tiers_are_seated<Item: Key + Copy + Owned>(
   items: [Item],
   seats: Int,
 ) {
-  require is_permutation(rankings.flattened(order.tiers), items), rankings.has_no_repeat(items)
+  require is_permutation(flattened(order.tiers), items), has_no_repeat(items)
   require any count in 0..=order.tiers.size { shortlist.stops_after(order.tiers, count, seats) }
   claim every j in 0..order.tiers.size {
     every i in 0..=j {
@@ -214,7 +211,7 @@ internal proof fn whole_tiers_are_seated<Item: Key + Copy + Owned>(
     }
   }
 
-  permutation_distinct(rankings.flattened(order.tiers), items, item => item)
+  permutation_distinct(flattened(order.tiers), items, item => item)
   tiers_are_apart(order.tiers)
   if range_list(0, order.tiers.size + 1)
         .first_where(count => shortlist.stops_after(order.tiers, count, seats))
@@ -238,7 +235,7 @@ internal proof fn safe_is_seated<Item: Key + Copy + Owned>(
   seats: Int,
   item: Item,
 ) {
-  require is_permutation(rankings.flattened(order.tiers), items),
+  require is_permutation(flattened(order.tiers), items),
     order.majority.is_well_formed(),
     order.follows_chains(),
     items.has(item)
@@ -256,9 +253,9 @@ internal proof fn safe_is_seated<Item: Key + Copy + Owned>(
     if index < count {
       prove shortlist.seated.map(seat => seat.item).has(item)
     } else {
-      early = rankings.flattened(order.tiers[..count + 1])
-      late = rankings.flattened(order.tiers[count + 1..])
-      prove rankings.flattened(order.tiers) == early + late
+      early = flattened(order.tiers[..count + 1])
+      late = flattened(order.tiers[count + 1..])
+      prove flattened(order.tiers) == early + late
       prove every other in early { not order.majority.is_ahead(item, other) }
       prove early.count(other => order.majority.is_ahead(item, other)) == 0
       prove items.count(other => order.majority.is_ahead(item, other)) <= late.size

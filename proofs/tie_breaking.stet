@@ -52,7 +52,7 @@ proof fn tier_is_moved(
 
 pub proof fn tiers_are_placed(rounds: [Round], strengths: [List<Int>], marks: [List<Int>]) {
   require are_rounds(rounds, strengths, marks)
-  claim rounds.map(round => round.tier).flat_map(tier => tier) == placed(rounds)
+  claim flattened(rounds.map(round => round.tier)) == placed(rounds)
   claim every round in rounds {
     round.tier.size > 0
       and is_ascending(round.tier)
