@@ -3,13 +3,8 @@
 # proves them anew for each type of item, in a minute or two. Run this from the package's folder.
 set -eu
 
-package=$PWD
-user=$(mktemp -d)
-trap 'rm -rf "$user"' EXIT
-cd "$user"
-
-stet new . tool empty > /dev/null
-stet add "$package" me/consensus > /dev/null
+. test/support/user_project.sh
+enter_user_project tool
 
 for item in Int 'Int where 1 <= it <= 99' Text Char '[u8; 2]' u64 Moment; do
   cat > src/main.stet <<PROGRAM

@@ -3,13 +3,9 @@
 # Its first build of the server library takes over a minute. Run this from the package's folder.
 set -eu
 
-package=$PWD
-user=$(mktemp -d)
-trap 'rm -rf "$user"' EXIT
-cd "$user"
+. test/support/user_project.sh
+enter_user_project server
 
-stet new . server empty > /dev/null
-stet add "$package" me/consensus > /dev/null
 cat > src/main.stet <<'PROGRAM'
 import error
 import json { Json }

@@ -3,13 +3,9 @@
 # package's claims to prove: that would be done anew for each type, and fails for some.
 set -eu
 
-package=$PWD
-user=$(mktemp -d)
-trap 'rm -rf "$user"' EXIT
-cd "$user"
+. test/support/user_project.sh
+enter_user_project tool
 
-stet new . tool empty > /dev/null
-stet add "$package" me/consensus > /dev/null
 cat > src/main.stet <<'PROGRAM'
 import bytes { Anywhere, Bytes }
 import json { Json }

@@ -2,13 +2,9 @@
 # Builds a program that asks for a final order and a shortlist of 3,000 items.
 set -eu
 
-package=$PWD
-user=$(mktemp -d)
-trap 'rm -rf "$user"' EXIT
-cd "$user"
+. test/support/user_project.sh
+enter_user_project tool
 
-stet new . tool empty > /dev/null
-stet add "$package" me/consensus > /dev/null
 cat > src/main.stet <<'PROGRAM'
 import me/consensus { Ranking, Table }
 

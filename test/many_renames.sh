@@ -2,13 +2,9 @@
 # Builds a program that renames and joins items in a table of 100,000, and in one of long lists.
 set -eu
 
-package=$PWD
-user=$(mktemp -d)
-trap 'rm -rf "$user"' EXIT
-cd "$user"
+. test/support/user_project.sh
+enter_user_project tool
 
-stet new . tool empty > /dev/null
-stet add "$package" me/consensus > /dev/null
 cat > src/main.stet <<'PROGRAM'
 import me/consensus { Ranking, Table }
 

@@ -4,13 +4,9 @@
 # for each type, and fails or takes many minutes for some.
 set -eu
 
-package=$PWD
-user=$(mktemp -d)
-trap 'rm -rf "$user"' EXIT
-cd "$user"
+. test/support/user_project.sh
+enter_user_project tool
 
-stet new . tool empty > /dev/null
-stet add "$package" me/consensus > /dev/null
 cat > src/main.stet <<'PROGRAM'
 import me/consensus { Ranking, Table }
 

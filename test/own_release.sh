@@ -3,13 +3,8 @@
 # package's. Trying the package's claims fails for two of these types, and is very slow for the third.
 set -eu
 
-package=$PWD
-user=$(mktemp -d)
-trap 'rm -rf "$user"' EXIT
-cd "$user"
-
-stet new . tool empty > /dev/null
-stet add "$package" me/consensus > /dev/null
+. test/support/user_project.sh
+enter_user_project tool
 
 # Takes the type of item, and two of them.
 try_items() {

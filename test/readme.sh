@@ -2,13 +2,8 @@
 # Adds the package to a new program, as a user would, and releases README.md's examples.
 set -eu
 
-package=$PWD
-user=$(mktemp -d)
-trap 'rm -rf "$user"' EXIT
-cd "$user"
-
-stet new . tool empty > /dev/null
-stet add "$package" me/consensus > /dev/null
+. test/support/user_project.sh
+enter_user_project tool
 
 # Takes the example's number, and what it should print.
 try_example() {
