@@ -181,7 +181,7 @@ The proofs don't say that a table's counts could have come from real lists, if i
 - That a final order of 3,000 items takes little longer than the majority order.
 - That a saved table is accepted and reads back the same, however its items now sort, that equal tables are saved alike, and that one with a wrong place number or count of defeats, or an item that's listed twice, is refused.
 - That a server's store saves a table after any change, and has it after a restart, which slow/server.sh tries, and that no report tells a table from its saved copy.
-- That a program which imports the package can be released, with seven types of item. That it can prove a claim of its own without the package's is tested with nine, among them characters, arrays and ranged Ints. slow/relied_claims.sh proves one that relies on a final order's, with seven. Run the scripts in slow/ by hand, since `stet test --scripts` doesn't.
+- That a program which imports the package can be released, with seven types of item. That it can prove a claim of its own without the package's is tested with nine, among them characters, arrays and ranged Ints. slow/package_proofs_for_each_type.sh proves one that relies on a final order's, with seven. Run the scripts in slow/ by hand, since `stet test --scripts` doesn't.
 - That a rename stays quick with 100,000 items.
 - Just which lists that were never added `withdraw` refuses, just which joins then fail with `ImpossibleCounts`, and the index that `Repeated` reports.
 

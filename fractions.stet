@@ -79,7 +79,7 @@ fn highest_first(fractions: [Fraction]) -> List<Int> {
   prove is_strict_weak_order(order, (a, b) => fractions[a].exceeds(fractions[b]))
   order.sort_with((a, b) => fractions[a].exceeds(fractions[b]))
 
-  // A user's proof may not find these by itself (slow/relied_claims.sh).
+  // A user's proof may not find these by itself (slow/package_proofs_for_each_type.sh).
   proof {
     prove every a in order { 0 <= a < fractions.size }
     prove every j in 0..order.size {

@@ -21,7 +21,8 @@ proof fn places_follow_tiers<Item: Key + Copy + Owned>(
     == lists_above(tiers, a, b)
 
   if tiers.find_where(tier => tier.has(a)) is some(i) {
-    // A user's proof needs these steps for some types of item (slow/relied_claims.sh).
+    // A user's proof needs these steps for some types of item
+    // (slow/package_proofs_for_each_type.sh).
     if tiers.find_where(tier => tier.has(b)) is some(j) {
       later_tier_starts_later(tiers, i, j)
       later_tier_starts_later(tiers, j, i)
