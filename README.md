@@ -75,8 +75,8 @@ fn main() {
 A tie-breaker is `:points`, `:average`, `:scale([12, 10, 8])` or `:casting(tiers)`, and you can give any number of them. The first three go by the whole table. Items that a casting list omits tie below all that it names, and items that the table lacks are ignored. If one repeats an item, `final_order` fails with `Repeated`, even if that list is never needed.
 
 Tiers are filled from the top:
-1. The contenders are the unplaced items that no unplaced item is ahead of, by chains of majorities.
-2. Each tie-breaker in turn drops all but the remaining contenders that do best by it.
+1. The contenders are the remaining items that no remaining item is ahead of, by chains of majorities.
+2. Each tie-breaker in turn drops all but the contenders that do best by it.
 3. Those left form the next tier, in ascending order. The dropped ones contend again for the tier after it.
 
 `passed_over(index)` lists the contenders that were dropped for `tiers[index]`, each with the position of the tie-breaker that dropped it. Both count from 0. An item may also come later just because it wasn't yet a contender, so an earlier tier needn't be ahead of a later one by the chains.

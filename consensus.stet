@@ -2,8 +2,8 @@
 
 pub module
 
-part points, averages, majority, final_order, shortlist, pairs, circles, saving, proofs/consensus
-part proofs/final_order
+part points, averages, majority, final_order, shortlist, pairs, circles, saving, earlier_names
+part proofs/consensus, proofs/final_order
 
 import ./counts { Grid }
 import ./fractions { Fraction }

@@ -24,7 +24,7 @@ pub type FinalOrder<Item: Key + Copy + Owned> {
 // `tie_breaker` is the position of the one that dropped the item, counting from 0.
 pub data PassedOver<Item> { item: Item, tie_breaker: Size }
 
-// Fills the tiers from the top. The contenders for each are the unplaced items that no unplaced
+// Fills the tiers from the top. The contenders for each are the remaining items that no remaining
 // item is ahead of, by chains of majorities. Each tie-breaker in turn drops all but those that do
 // best by it, and the rest are the tier. Those that were dropped contend again for the next.
 //
@@ -66,7 +66,7 @@ pub fn Table.final_order(self, tie_breakers: [TieBreaker<Item>]) -> FinalOrder<I
     rounds,
   }
 
-  proof tie_breaking.tiers_are_placed(order.rounds, order.majority.strengths, marks)
+  proof tie_breaking.tiers_are_chosen(order.rounds, order.majority.strengths, marks)
   proof contenders_carry_over(order, marks)
   proof chains_are_followed(order)
   proof if @is_valid() { marks_settle(order, self, marks, tie_breakers) }
@@ -271,14 +271,15 @@ pub spec fn FinalOrder.has_right_contenders(self) -> Bool {
   }
 }
 
-// Before a tier is filled, an item is unplaced, and no unplaced item is ahead of it.
+// Before a tier is filled, an item remains, and no remaining item is ahead of it.
 pub spec fn FinalOrder.contends(self, item: Item, index: Int) -> Bool {
-  not @is_placed(item, index) and every other in @items {
-    @is_placed(other, index) or not @majority.is_ahead(other, item)
+  not @is_chosen(item, index) and every other in @items {
+    @is_chosen(other, index) or not @majority.is_ahead(other, item)
   }
 }
 
-pub spec fn FinalOrder.is_placed(self, item: Item, index: Int) -> Bool {
+// Some tier before this one has the item.
+pub spec fn FinalOrder.is_chosen(self, item: Item, index: Int) -> Bool {
   any earlier in 0..min(index, @tiers.size) { @tiers[earlier].has(item) }
 }
 

@@ -327,7 +327,9 @@ pub fn shortlist(
     every j in 0..result.0.tiers.size {
       every i in 0..=j {
         every early in result.0.tiers[i] {
-          every late in result.0.tiers[j] { result.1.seats(early) or not result.1.seats(late) }
+          every late in result.0.tiers[j] {
+            result.1.has_seat_for(early) or not result.1.has_seat_for(late)
+          }
         }
       }
     }
@@ -336,7 +338,7 @@ pub fn shortlist(
   // A safe item is never left out. The standings don't depend on the tie-breakers.
   claim if succeeds {
     every each in table.order_by_majority().standings {
-      each.worst_place > seats or result.1.seats(each.item)
+      each.worst_place > seats or result.1.has_seat_for(each.item)
     }
   }
 
@@ -345,7 +347,7 @@ pub fn shortlist(
   spec all = table.items()
   proof consensus.whole_tiers_are_seated(order, shortlist, all, seats)
   prove every each in order.majority.standings {
-    each.worst_place > seats or shortlist.seats(each.item)
+    each.worst_place > seats or shortlist.has_seat_for(each.item)
   } by {
     prove order.majority.standings.map(it => it.item).has(each.item)
     consensus.safe_is_seated(order, shortlist, all, seats, each.item)

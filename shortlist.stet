@@ -75,6 +75,6 @@ pub spec fn Shortlist.stops_after<Item: Key + Copy + Owned>(
     }
 }
 
-pub spec fn Shortlist.seats<Item: Key + Copy + Owned>(self, item: Item) -> Bool {
+pub spec fn Shortlist.has_seat_for<Item: Key + Copy + Owned>(self, item: Item) -> Bool {
   any seat in @seated { seat.item == item }
 }

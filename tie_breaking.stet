@@ -15,51 +15,51 @@ pub data Round {
 // Each item's marks are its places by each tie-breaker in turn, so lower is better.
 pub fn rounds(strengths: [List<Int>], marks: [List<Int>]) -> List<Round> {
   require marks.size == strengths.size and marks.all(row => row.size == marks[0].size)
-  claim is_permutation(placed(result), range_list(0, strengths.size))
+  claim is_permutation(chosen(result), range_list(0, strengths.size))
   claim are_rounds(result, strengths, marks)
 
-  var unplaced = List.filled_by(strengths.size, item => Int(item))
+  var remaining = List.filled_by(strengths.size, item => Int(item))
 
-  // How many unplaced items are ahead of each. Counting them anew in each round would take n^3.
+  // How many remaining items are ahead of each. Counting them anew in each round would take n^3.
   var waiting_for =
     List.filled_by(strengths.size, item => Int(chains.count_ahead_of(strengths, item)))
   var rounds = List<Round>()
-  while not unplaced.is_empty() {
-    invariant is_ascending(unplaced) and every item in unplaced { 0 <= item < strengths.size }
-    invariant is_permutation(placed(rounds) + unplaced, range_list(0, strengths.size))
+  while not remaining.is_empty() {
+    invariant is_ascending(remaining) and every item in remaining { 0 <= item < strengths.size }
+    invariant is_permutation(chosen(rounds) + remaining, range_list(0, strengths.size))
     invariant waiting_for.size == strengths.size
-      and every item in unplaced { waiting_for[item] == count_ahead(strengths, unplaced, item) }
+      and every item in remaining { waiting_for[item] == count_ahead(strengths, remaining, item) }
     invariant are_rounds(rounds, strengths, marks)
 
-    contenders = unplaced.filter(item => waiting_for[item] == 0)
+    contenders = remaining.filter(item => waiting_for[item] == 0)
     round = contest(contenders, marks)
-    proof round_is_added(rounds, round, strengths, marks, unplaced)
-    spec before = unplaced
-    unplaced.retain(item => not round.tier.has(item))
-    proof tier_is_moved(strengths, placed(rounds), round.tier, before, unplaced)
-    stop_waiting(edit waiting_for, unplaced, round.tier, strengths)
-    prove placed(rounds + [round]) == placed(rounds) + round.tier
+    proof round_is_added(rounds, round, strengths, marks, remaining)
+    spec before = remaining
+    remaining.retain(item => not round.tier.has(item))
+    proof tier_is_moved(strengths, chosen(rounds), round.tier, before, remaining)
+    stop_waiting(edit waiting_for, remaining, round.tier, strengths)
+    prove chosen(rounds + [round]) == chosen(rounds) + round.tier
     rounds.push(round)
   }
 
   rounds
 }
 
-// A tier has been placed, so the items that are left no longer wait for it.
-fn stop_waiting(edit waiting_for: [Int], unplaced: [Int], tier: [Int], strengths: [List<Int>]) {
-  claim if is_ascending(unplaced) {
-    every item in unplaced {
+// A tier has been chosen, so the items that are left no longer wait for it.
+fn stop_waiting(edit waiting_for: [Int], remaining: [Int], tier: [Int], strengths: [List<Int>]) {
+  claim if is_ascending(remaining) {
+    every item in remaining {
       0 <= item < waiting_for.size
         and waiting_for[item] == (old waiting_for)[item] - count_ahead(strengths, tier, item)
     }
   }
 
-  for done, item in unplaced {
-    invariant if is_ascending(unplaced) {
+  for done, item in remaining {
+    invariant if is_ascending(remaining) {
       every other in 0..waiting_for.size {
         waiting_for[other]
           == (old waiting_for)[other]
-            - if unplaced[..done].has(other) { count_ahead(strengths, tier, other) } else { 0 }
+            - if remaining[..done].has(other) { count_ahead(strengths, tier, other) } else { 0 }
       }
     }
 
@@ -126,22 +126,23 @@ fn first_difference(a: [Int], b: [Int]) -> Size? {
 
 // The rest is for the claims above, and is never compiled.
 
-pub spec fn placed(rounds: [Round]) -> [Int] { rounds.flat_map(round => round.tier) }
+// The items that these rounds have given a tier.
+pub spec fn chosen(rounds: [Round]) -> [Int] { rounds.flat_map(round => round.tier) }
 
 // Each round has the right contenders, and chooses fairly among them.
 pub spec fn are_rounds(rounds: [Round], strengths: [List<Int>], marks: [List<Int>]) -> Bool {
   opaque
   every index, round in rounds {
     round.is_fair(marks) and every item in 0..strengths.size {
-      round.has_contender(item) == contends(strengths, placed(rounds[..index]), item)
+      round.has_contender(item) == contends(strengths, chosen(rounds[..index]), item)
     }
   }
 }
 
-// An item is unplaced, and no unplaced item is ahead of it.
-pub spec fn contends(strengths: [List<Int>], placed: [Int], item: Int) -> Bool {
-  not placed.has(item) and every other in 0..strengths.size {
-    placed.has(other) or not chains.is_ahead(strengths, other, item)
+// An item remains, and no remaining item is ahead of it.
+pub spec fn contends(strengths: [List<Int>], chosen: [Int], item: Int) -> Bool {
+  not chosen.has(item) and every other in 0..strengths.size {
+    chosen.has(other) or not chains.is_ahead(strengths, other, item)
   }
 }
 

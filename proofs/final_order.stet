@@ -106,7 +106,7 @@ proof fn contenders_carry_over<Item: Key + Copy + Owned>(
 
   prove every index in 0..order.tiers.size {
     every number, item in order.items {
-      order.is_placed(item, index) == tie_breaking.placed(order.rounds[..index]).has(number)
+      order.is_chosen(item, index) == tie_breaking.chosen(order.rounds[..index]).has(number)
     }
   }
 
@@ -123,7 +123,7 @@ proof fn contenders_carry_over<Item: Key + Copy + Owned>(
   }
 }
 
-// An item contends for its own tier, so all that are ahead of it were placed earlier.
+// An item contends for its own tier, so all that are ahead of it were chosen earlier.
 proof fn chains_are_followed<Item: Key + Copy + Owned>(order: FinalOrder<Item>) {
   require order.has_right_contenders(), has_no_repeat(order.items)
   require is_permutation(flattened(order.tiers), order.items)
@@ -207,7 +207,9 @@ internal proof fn whole_tiers_are_seated<Item: Key + Copy + Owned>(
   claim every j in 0..order.tiers.size {
     every i in 0..=j {
       every early in order.tiers[i] {
-        every late in order.tiers[j] { shortlist.seats(early) or not shortlist.seats(late) }
+        every late in order.tiers[j] {
+          shortlist.has_seat_for(early) or not shortlist.has_seat_for(late)
+        }
       }
     }
   }
@@ -218,11 +220,11 @@ internal proof fn whole_tiers_are_seated<Item: Key + Copy + Owned>(
         .first_where(count => shortlist.stops_after(order.tiers, count, seats))
       is some(count) {
     prove every item: Item {
-      shortlist.seats(item) == shortlist.seated.map(seat => seat.item).has(item)
+      shortlist.has_seat_for(item) == shortlist.seated.map(seat => seat.item).has(item)
     }
 
     prove every index, tier in order.tiers {
-      every item in tier { shortlist.seats(item) == (index < count) }
+      every item in tier { shortlist.has_seat_for(item) == (index < count) }
     }
   }
 }
@@ -242,7 +244,7 @@ internal proof fn safe_is_seated<Item: Key + Copy + Owned>(
     items.has(item)
   require any count in 0..=order.tiers.size { shortlist.stops_after(order.tiers, count, seats) }
   claim if items.size - items.count(other => order.majority.is_ahead(item, other)) <= seats {
-    shortlist.seats(item)
+    shortlist.has_seat_for(item)
   }
 
   prove any tier in order.tiers { tier.has(item) }

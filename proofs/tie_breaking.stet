@@ -6,22 +6,22 @@ proof fn round_is_added(
   round: Round,
   strengths: [List<Int>],
   marks: [List<Int>],
-  unplaced: [Int],
+  remaining: [Int],
 ) {
   require are_rounds(rounds, strengths, marks), round.is_fair(marks)
-  require is_permutation(placed(rounds) + unplaced, range_list(0, strengths.size))
+  require is_permutation(chosen(rounds) + remaining, range_list(0, strengths.size))
   require every item in 0..strengths.size {
     round.has_contender(item)
-      == (unplaced.has(item) and count_ahead(strengths, unplaced, item) == 0)
+      == (remaining.has(item) and count_ahead(strengths, remaining, item) == 0)
   }
 
   claim are_rounds(rounds + [round], strengths, marks)
 
-  is_split(placed(rounds), unplaced, strengths.size)
+  is_split(chosen(rounds), remaining, strengths.size)
   prove every item in 0..strengths.size {
-    round.has_contender(item) == contends(strengths, placed(rounds), item)
+    round.has_contender(item) == contends(strengths, chosen(rounds), item)
   } by {
-    count_range(unplaced, other => chains.is_ahead(strengths, other, item))
+    count_range(remaining, other => chains.is_ahead(strengths, other, item))
   }
 }
 
@@ -32,15 +32,15 @@ proof fn is_split(early: [Int], late: [Int], count: Int) {
 
 proof fn tier_is_moved(
   strengths: [List<Int>],
-  placed: [Int],
+  chosen: [Int],
   tier: [Int],
   before: [Int],
   after: [Int],
 ) {
   require is_ascending(tier), is_ascending(before), every item in tier { before.has(item) }
   require after == before.filter(item => not tier.has(item))
-  require is_permutation(placed + before, range_list(0, strengths.size))
-  claim is_permutation(placed + tier + after, range_list(0, strengths.size))
+  require is_permutation(chosen + before, range_list(0, strengths.size))
+  claim is_permutation(chosen + tier + after, range_list(0, strengths.size))
   claim is_ascending(after)
   claim every item in after {
     count_ahead(strengths, before, item)
@@ -50,9 +50,9 @@ proof fn tier_is_moved(
   same_members_sorted(tier, before.filter(item => tier.has(item)), (a, b) => a < b)
 }
 
-pub proof fn tiers_are_placed(rounds: [Round], strengths: [List<Int>], marks: [List<Int>]) {
+pub proof fn tiers_are_chosen(rounds: [Round], strengths: [List<Int>], marks: [List<Int>]) {
   require are_rounds(rounds, strengths, marks)
-  claim flattened(rounds.map(round => round.tier)) == placed(rounds)
+  claim flattened(rounds.map(round => round.tier)) == chosen(rounds)
   claim every round in rounds {
     round.tier.size > 0
       and is_ascending(round.tier)
