@@ -78,42 +78,9 @@ fn pair_totals<Item: Key + Ordered + Copy + Owned>(
   claim every item in items { result.get(item) == tally.pair_total(item) }
 
   var totals = Map.of(items, item => (item, i128(0)))
-  count_pairs(edit totals, tally.above)
-  count_pairs(edit totals, tally.level)
+  total_up(edit totals, tally.above, second: :gains)
+  total_up(edit totals, tally.level, second: :gains)
   totals
-}
-
-// Adds each pair's count to both of its items' totals.
-fn count_pairs<Item: Key + Copy + Owned>(edit totals: Map<Item, i128>, pairs: Grid<Item, Item>) {
-  claim every item: Item { totals.has(item) == (old totals).has(item) }
-  claim every item, before in old totals {
-    totals[item] == before + pairs.row_total(item) + pairs.column_total(item)
-  }
-
-  for first, row in pairs.rows {
-    invariant every item: Item { totals.has(item) == (old totals).has(item) }
-    invariant every item, before in old totals {
-      totals[item]
-        == before
-          + share(not _rest.has(item), pairs.row_total(item))
-          + pairs.column_total(item)
-          - _rest.entry_list().sum(entry => entry.value.get(item))
-    }
-
-    spec start = totals
-    for second, count in row.nonzero {
-      invariant every item: Item { totals.has(item) == (old totals).has(item) }
-      invariant every item, before in start {
-        totals[item]
-          == before
-            + share(item == first, row.total() - _rest.entry_list().sum(entry => entry.value))
-            + share(not _rest.has(item), row.get(item))
-      }
-
-      totals[first] += count
-      totals[second] += count
-    }
-  }
 }
 
 // The rest is for the claims above, and is never compiled.

@@ -5,12 +5,12 @@ pub module
 part points, averages, majority, final_order, shortlist, pairs, circles, saving, earlier_names
 part proofs/consensus, proofs/final_order
 
-import ./counts { Grid }
+import ./counts { share, total_up }
 import ./fractions { Fraction }
 import ./lists { flattened, has_no_repeat }
 import ./numbering { items_of, numbers_of }
 import ./ranking as rankings
-import ./tally { Tally, share }
+import ./tally { Tally }
 
 pub type Ranking<Item: Key + Copy + Owned> = rankings.Ranking<Item>
 pub type Omitted = rankings.Omitted

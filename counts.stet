@@ -166,3 +166,55 @@ pub spec fn Grid.row_total(self, a: A) -> Int {
 }
 
 pub spec fn Grid.column_total(self, b: B) -> Int { @rows.values().sum(row => row.get(b)) }
+
+pub type Effect = gains | loses
+
+// The first key of each pair gains the pair's count, and the second gains or loses it. `totals` has
+// to have all the keys already.
+pub fn total_up<K: Key + Copy + Owned>(
+  edit totals: Map<K, i128>,
+  pairs: Grid<K, K>,
+  second: Effect,
+) {
+  claim every key: K { totals.has(key) == (old totals).has(key) }
+  claim every key, before in old totals {
+    totals[key] == before + pairs.row_total(key) + second.on(pairs.column_total(key))
+  }
+
+  for a, row in pairs.rows {
+    invariant every key: K { totals.has(key) == (old totals).has(key) }
+    invariant every key, before in old totals {
+      totals[key]
+        == before
+          + share(not _rest.has(key), pairs.row_total(key))
+          + second.on(
+            pairs.column_total(key) - _rest.entry_list().sum(entry => entry.value.get(key))
+          )
+    }
+
+    spec start = totals
+    for b, count in row.nonzero {
+      invariant every key: K { totals.has(key) == (old totals).has(key) }
+      invariant every key, before in start {
+        totals[key]
+          == before
+            + share(key == a, row.total() - _rest.entry_list().sum(entry => entry.value))
+            + second.on(share(not _rest.has(key), row.get(key)))
+      }
+
+      totals[a] += count
+      match second {
+        :gains => totals[b] += count
+        :loses => totals[b] -= count
+      }
+    }
+  }
+}
+
+pub spec fn Effect.on(self, amount: Int) -> Int {
+  if self == :gains { amount } else { -amount }
+}
+
+pub spec fn share(applies: Bool, amount: Int) -> Int {
+  if applies { amount } else { 0 }
+}

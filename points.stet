@@ -27,8 +27,8 @@ pub fn Table.order_by_points(self) -> PointsOrder<Item> {
   }
 
   spec unpaired = points
-  score_pairs(edit points, @last)
-  score_pairs(edit points, @unjudged)
+  total_up(edit points, @last.above, second: :loses)
+  total_up(edit points, @unjudged.above, second: :loses)
   prove every item in items {
     points[item] == unpaired[item] + @last.net_lead(item) + @unjudged.net_lead(item)
   }
@@ -40,39 +40,6 @@ pub fn Table.order_by_points(self) -> PointsOrder<Item> {
   }
 
   PointsOrder.of(points)
-}
-
-fn score_pairs<Item: Key + Ordered + Copy + Owned>(
-  edit points: Map<Item, i128>,
-  tally: Tally<Item>,
-) {
-  claim every item: Item { points.has(item) == (old points).has(item) }
-  claim every item, before in old points { points[item] == before + tally.net_lead(item) }
-
-  for winner, row in tally.above.rows {
-    invariant every item: Item { points.has(item) == (old points).has(item) }
-    invariant every item, before in old points {
-      points[item]
-        == before
-          + share(not _rest.has(item), tally.above.row_total(item))
-          - tally.above.column_total(item)
-          + _rest.entry_list().sum(entry => entry.value.get(item))
-    }
-
-    spec start = points
-    for loser, count in row.nonzero {
-      invariant every item: Item { points.has(item) == (old points).has(item) }
-      invariant every item, before in start {
-        points[item]
-          == before
-            + share(item == winner, row.total() - _rest.entry_list().sum(entry => entry.value))
-            - share(not _rest.has(item), row.get(item))
-      }
-
-      points[winner] += count
-      points[loser] -= count
-    }
-  }
 }
 
 // An item gets scale[0] for each first place, scale[1] for each second, and so on, as `places`

@@ -4,10 +4,11 @@ import ./consensus {
   AverageOrder, FinalOrder, HeadToHead, MajorityOrder, Omitted, PassedOver, PointsOrder, Ranking,
   SavedTable, Shortlist, Table, TieBreaker,
 }
+import ./counts { share }
 import ./lists { flattened, has_no_repeat }
 import ./numbering
 import ./ranking { is_level }
-import ./tally { Tally, same_tallies, share }
+import ./tally { Tally, same_tallies }
 
 // From a list as the user wrote it to the table's answers, with no Ranking in between.
 pub fn add_list(edit table: Table<Text>, items: [Text], omitted: Omitted, weight: Int) {

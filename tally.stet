@@ -6,7 +6,7 @@
 
 part tally/withdrawing, tally/renaming, tally/saving, proofs/tally
 
-import ./counts { Counts, Grid, fewer_keys }
+import ./counts { Counts, Grid, fewer_keys, share }
 import ./lists { has_no_repeat }
 import ./ranking { Ranking, is_above, is_level }
 
@@ -237,10 +237,6 @@ pub spec fn Tally.is_sum(self, left: Tally<Item>, right: Tally<Item>) -> Bool {
 }
 
 // The rest is for claims, and is never compiled.
-
-pub spec fn share(applies: Bool, amount: Int) -> Int {
-  if applies { amount } else { 0 }
-}
 
 // An item's leads over all the others, added up.
 pub spec fn Tally.net_lead(self, item: Item) -> Int {
