@@ -1,4 +1,4 @@
-// Lemmas for the claims in consensus.stet, majority.stet and points.stet.
+// Lemmas for the claims in consensus.stet, majority.stet, points.stet and averages.stet.
 part of consensus
 
 proof fn places_add_up<Item: Key + Ordered + Copy + Owned>(table: Table<Item>, item: Item) {
