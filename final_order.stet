@@ -41,6 +41,7 @@ pub fn Table.final_order(self, tie_breakers: [TieBreaker<Item>]) -> FinalOrder<I
   }
 
   // No tie-breaker overrules the majorities.
+  claim if succeeds { identical(result.majority, @order_by_majority()) }
   claim if succeeds { result.majority.is_well_formed() and result.follows_chains() }
   claim if succeeds {
     every winner: Item {

@@ -148,8 +148,8 @@ pub fn equal_tables_merge_alike(a: Table<Text>, b: Table<Text>, other: Table<Tex
   left == right
 }
 
-// With the laws above, this covers a ranking that was added long ago: `later` is any table that
-// comes out equal to adding the ranking last.
+// `later` is any table that comes out equal to adding the ranking last. So this covers a ranking
+// that was just added and, with the laws above, one that was added long ago.
 pub fn withdrawing_later_undoes_adding(
   table: Table<Text>,
   ranking: Ranking<Text>,
@@ -168,19 +168,6 @@ pub fn withdrawing_later_undoes_adding(
   changed.withdraw(ranking)
   proof minus_undoes_plus(table.last, added.last, later.last, changed.last, ranking)
   proof minus_undoes_plus(table.unjudged, added.unjudged, later.unjudged, changed.unjudged, ranking)
-  changed == table
-}
-
-pub fn withdrawing_undoes_adding(table: Table<Text>, ranking: Ranking<Text>) -> Bool {
-  proved require table.is_valid()
-  claim if table.weight() + ranking.weight <= Int.max_value() { succeeds and result }
-
-  var changed = copy table
-  changed.add(ranking)
-  proof added_is_held(changed.last, table.last, ranking)
-  proof added_is_held(changed.unjudged, table.unjudged, ranking)
-  changed.withdraw(ranking)
-  proof same_tables(changed, table)
   changed == table
 }
 
@@ -310,14 +297,6 @@ pub fn strength(order: MajorityOrder<Text>, from: Text, to: Text) -> Int {
   order.strength(from, to)
 }
 
-// The claims on a final order are about its `majority`, and this says that it's the table's. As a
-// claim on the method, it would stop a user from proving their own claims on code that calls that.
-pub fn final_order(table: Table<Text>, tie_breakers: [TieBreaker<Text>]) -> FinalOrder<Text> {
-  claim if succeeds { identical(result.majority, table.order_by_majority()) }
-
-  table.final_order(tie_breakers)
-}
-
 // What a shortlist must never do, whatever the tie-breakers are.
 pub fn shortlist(
   table: Table<Text>,
@@ -346,7 +325,7 @@ pub fn shortlist(
     }
   }
 
-  order = final_order(table, tie_breakers)
+  order = table.final_order(tie_breakers)
   shortlist = order.shortlist(seats)
   spec all = table.items()
   proof consensus.whole_tiers_are_seated(order, shortlist, all, seats)
