@@ -3,8 +3,10 @@ import consensus {
   ImpossibleCounts, NamedTogether, NoSuchItem, NotInTable, Omitted, Ranking, Table,
 }
 import json
+import random
 import ./model { Ballot, table_of }
 import ./notation { ranking, table_from, tiers }
+import ./signed_model { Entry, is_possible }
 
 test "a code becomes a name" {
   var table = table_from(:unjudged, [("K7 > Assam", 2), ("Assam > Ceylon", 1)])
@@ -156,40 +158,7 @@ test "a saved table's items can't be joined if that would leave impossible count
   expect table.rename("a", "z") succeeds
 }
 
-type Name = Int where 0 <= it <= 5
-type Step = add(Ballot) | withdraw(u8) | rename(Name, Name)
-
-test "through any adds, withdrawals and renames, a table is that of its lists' latest names" (
-  steps: List<Step>,
-) {
-  var table = Table<Int>.new(), kept = List<Ballot>()
-  for step in steps {
-    match step {
-      :add(ballot) => {
-        table.add(ballot.ranking())
-        if ballot.weight > 0 { kept.push(ballot) }
-      }
-      :withdraw(pick) => if not kept.is_empty() {
-        table.withdraw(kept.remove(Int(pick) % kept.size).ranking())
-      }
-      :rename(old_name, new_name) => {
-        renamed = kept.filter_map(ballot => ballot.renamed(old_name, new_name))
-        if not model.items(kept).has(old_name) {
-          expect table.rename(old_name, new_name) fails NoSuchItem {}
-        } else if renamed.size < kept.size {
-          expect table.rename(old_name, new_name) fails NamedTogether {}
-        } else {
-          table.rename(old_name, new_name)
-          kept = renamed
-        }
-      }
-    }
-
-    expect table == table_of(kept)
-  }
-}
-
-// Most generated lists have both names, which makes a join rare in the test above.
+// Most generated lists have both names, which makes a join rare in histories.tests.
 test "any two names that no list has together can be joined" (ballots: List<Ballot>) {
   for old_name in model.all_items {
     for new_name in model.all_items {
@@ -201,6 +170,39 @@ test "any two names that no list has together can be joined" (ballots: List<Ball
       expected = table_of(apart.filter_map(ballot => ballot.renamed(old_name, new_name)))
       expect table == expected
       expect json.encode(table) == json.encode(expected)
+    }
+  }
+}
+
+test "whatever was withdrawn, just the joins that would leave impossible counts are refused" (
+  seed: u32,
+  omitted: Omitted,
+) {
+  var rng = random.new(seed), table = Table<Int>.new(), entries = List<Entry>()
+  for step in 0..60 {
+    // No list names both 0 and 1. Those after the first few are withdrawn, if they fit.
+    var grades = [0; 4]
+    for _ in 0..rng.below(4) { grades[rng.below(4)] = 1 + rng.below(4) }
+    if grades[0] > 0 { grades[1] = 0 }
+    entry = Entry { grades, times: 1 }
+    if step < 8 {
+      table.add(entry.ranking(omitted))
+      entries.push(entry)
+      continue
+    }
+
+    table.withdraw(entry.ranking(omitted)) catch _ { continue }
+    entries.push(Entry { grades, times: -1 })
+    if not table.has(0) { return }
+
+    var joined = copy table
+    after = entries.map(Entry.joined)
+    if is_possible(after) {
+      expect joined.rename(0, 1) succeeds
+      expect json.decode<Table<Int>>(json.encode(joined)) == joined
+    } else {
+      expect joined.rename(0, 1) fails ImpossibleCounts {}
+      expect joined == table
     }
   }
 }

@@ -1,29 +1,8 @@
-import consensus { ImpossibleCounts, NotInTable, Omitted, Ranking, Table }
+import consensus { NotInTable, Omitted, Ranking, Table }
 import json
 import random
 import ./model { Ballot, table_of }
-
-type Step = add(Ballot) | withdraw(u8)
-
-test "a table is as if its withdrawn lists had never been added" (steps: List<Step>) {
-  var table = Table<Int>.new(), kept = List<Ballot>()
-  for step in steps {
-    match step {
-      :add(ballot) => {
-        table.add(ballot.ranking())
-        kept.push(ballot)
-      }
-      :withdraw(pick) => if not kept.is_empty() {
-        table.withdraw(kept.remove(Int(pick) % kept.size).ranking())
-      }
-    }
-
-    expect table == table_of(kept)
-  }
-
-  for ballot in kept { table.withdraw(ballot.ranking()) }
-  expect table == Table<Int>.new()
-}
+import ./signed_model { Entry, is_possible }
 
 test "an item leaves with the last list that names it" {
   var table = Table<Text>.new()
@@ -147,36 +126,6 @@ test "every report still works after lists that were never added are withdrawn" 
   }
 }
 
-// A list of four items at most, and how many times it's counted, which may be below 0.
-type Entry { grades: [Int; 4], times: Int }
-
-fn total(entries: [Entry], holds: fn([Int; 4]) -> Bool) -> Int {
-  entries.sum(entry => if holds(entry.grades) { entry.times } else { 0 })
-}
-
-// Whether no way of treating an item or a pair happened less than never, and each place exists.
-fn is_possible(entries: [Entry]) -> Bool {
-  item_count = [0, 1, 2, 3].count(item => total(entries, grades => grades[item] > 0) > 0)
-  for a in 0..4 {
-    for ahead in 0..4 {
-      times =
-        total(entries, grades => grades[a] > 0 and grades.count(it => it > grades[a]) == ahead)
-      if times < 0 or (times > 0 and ahead >= item_count) { return false }
-    }
-
-    for b in 0..4 {
-      if total(entries, grades => grades[a] > grades[b] > 0) < 0
-          or total(entries, grades => grades[a] == grades[b] > 0) < 0
-          or total(entries, grades => grades[a] > grades[b] == 0) < 0
-          or total(entries, grades => grades[a] == grades[b] == 0) < 0 {
-        return false
-      }
-    }
-  }
-
-  true
-}
-
 test "of all lists of four items, just those that would leave impossible counts are refused" (
   seed: u32,
   omitted: Omitted,
@@ -204,46 +153,4 @@ test "of all lists of four items, just those that would leave impossible counts 
       expect table.withdraw(stranger.ranking(omitted)) fails NotInTable {}
     }
   }
-}
-
-test "whatever was withdrawn, just the joins that would leave impossible counts are refused" (
-  seed: u32,
-  omitted: Omitted,
-) {
-  var rng = random.new(seed), table = Table<Int>.new(), entries = List<Entry>()
-  for step in 0..60 {
-    // No list names both 0 and 1. Those after the first few are withdrawn, if they fit.
-    var grades = [0; 4]
-    for _ in 0..rng.below(4) { grades[rng.below(4)] = 1 + rng.below(4) }
-    if grades[0] > 0 { grades[1] = 0 }
-    entry = Entry { grades, times: 1 }
-    if step < 8 {
-      table.add(entry.ranking(omitted))
-      entries.push(entry)
-      continue
-    }
-
-    table.withdraw(entry.ranking(omitted)) catch _ { continue }
-    entries.push(Entry { grades, times: -1 })
-    if not table.has(0) { return }
-
-    var joined = copy table
-    after = entries.map(Entry.joined)
-    if is_possible(after) {
-      expect joined.rename(0, 1) succeeds
-      expect json.decode<Table<Int>>(json.encode(joined)) == joined
-    } else {
-      expect joined.rename(0, 1) fails ImpossibleCounts {}
-      expect joined == table
-    }
-  }
-}
-
-fn Entry.joined(self) -> Entry {
-  Entry { ..self, grades: [0, max(@grades[0], @grades[1]), @grades[2], @grades[3]] }
-}
-
-fn Entry.ranking(self, omitted: Omitted) -> Ranking<Int> {
-  tiers = [4, 3, 2, 1].map(grade => [0, 1, 2, 3].filter(item => @grades[item] == grade))
-  Ranking.with_ties(tiers, omitted, @times)
 }
