@@ -5,6 +5,7 @@ import json { Json }
 import random
 import ./model { Ballot, Rule, all_items, table_of }
 import ./notation { table_from }
+import ./soundness { expect_every_report_works }
 
 test "a table reads back as it was written" (ballots: List<Ballot>) {
   table = table_of(ballots)
@@ -207,22 +208,7 @@ test "with a digit changed, a table is refused, or else it adds up and gives eve
     at = digits[rng.below(digits.size)]
     changed = "{saved[..at]}{rng.below(10)}{saved[at + 1..]}"
     table = json.try_decode<Table<Int>>(changed) else continue
-
-    for pair in table.rarely_compared(Int.max_value()) {
-      expect pair.wins + pair.losses + pair.ties <= table.weight()
-    }
-
-    for tiers in [
-      table.order_by_majority().tiers,
-      table.order_by_points().tiers,
-      table.order_by_scale([2, 1]).tiers,
-    ] {
-      expect tiers.flat_map(tier => tier).sorted() == table.items()
-      expect table.disagreements(tiers).all(pair => pair.losses > 0)
-    }
-
-    expect table.circles().all(circle => circle.example.size >= 3)
-    expect json.decode<Table<Int>>(json.encode(table)) == table
+    expect_every_report_works(table)
   }
 }
 

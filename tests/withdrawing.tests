@@ -3,6 +3,7 @@ import json
 import random
 import ./model { Ballot, table_of }
 import ./signed_model { Entry, is_possible }
+import ./soundness { expect_every_report_works }
 
 test "an item leaves with the last list that names it" {
   var table = Table<Text>.new()
@@ -102,27 +103,11 @@ test "every report still works after lists that were never added are withdrawn" 
     stranger = Ballot { grades: [code / 16, code / 4 % 4, code % 4, 0, 0, 0], omitted, weight: 1 }
     table.withdraw(stranger.ranking()) catch _ { continue }
 
-    for tiers in [
-      table.order_by_majority().tiers,
-      table.order_by_points().tiers,
-      table.order_by_scale([2, 1]).tiers,
-    ] {
-      expect tiers.flat_map(tier => tier).sorted() == table.items()
-      expect table.disagreements(tiers).all(pair => pair.wins >= 0 and pair.ties >= 0)
-    }
-
-    for pair in table.rarely_compared(Int.max_value()) {
-      expect pair.wins + pair.losses + pair.ties <= table.weight()
-    }
-
+    expect_every_report_works(table)
     for item in table.items() {
       places = table.places(item) else panic("each of a table's items has places")
       expect if omitted == :last { places.sum() == table.weight() } else { places.sum() > 0 }
     }
-
-    expect table.circles().all(circle => circle.example.size == 3)
-    expect table.rarely_compared(1).all(pair => pair.wins == 0 and pair.losses == 0)
-    expect json.decode<Table<Int>>(json.encode(table)) == table
   }
 }
 
