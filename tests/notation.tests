@@ -15,3 +15,10 @@ pub fn table_from(omitted: Omitted, lists: [(Str, Int)]) -> Table<Text> {
   for (list, weight) in lists { table.add(ranking(list, omitted, weight)) }
   table
 }
+
+pub const no_counts = `{"weight":0,"placed":[],"above":[],"level":[]}`
+
+// A saved table's JSON, from that of its items and of the counts for each kind of list.
+pub fn saved_as(items: Str, last: Str, unjudged: Str = no_counts) -> Text {
+  `{"items":` + items + `,"last":` + last + `,"unjudged":` + unjudged + "}"
+}

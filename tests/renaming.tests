@@ -5,7 +5,7 @@ import consensus {
 import json
 import random
 import ./model { Ballot, table_of }
-import ./notation { ranking, table_from, tiers }
+import ./notation { ranking, saved_as, table_from, tiers }
 import ./signed_model { Entry, is_possible }
 
 test "a code becomes a name" {
@@ -148,9 +148,7 @@ test "a saved table's items can't be joined if that would leave impossible count
 
   sound = `{"weight":1,"placed":[[0,1,1]],"above":[],"level":[]}`
   (last, unjudged) = each((counts, sound), (sound, counts))
-  before = json.decode<Table<Text>>(
-    `{"items":["a","b","c"],"last":` + last + `,"unjudged":` + unjudged + "}"
-  )
+  before = json.decode<Table<Text>>(saved_as(`["a","b","c"]`, last, unjudged))
 
   var table = copy before
   expect table.rename("a", "b") fails ImpossibleCounts {}

@@ -4,7 +4,7 @@ import consensus { Ranking, SavedTable, SavedTally, Table }
 import json { Json }
 import random
 import ./model { Ballot, Rule, all_items, table_of }
-import ./notation { table_from }
+import ./notation { no_counts, saved_as, table_from }
 import ./soundness { expect_every_report_works }
 
 test "a table reads back as it was written" (ballots: List<Ballot>) {
@@ -45,9 +45,10 @@ fn reports(table: Table<Int>, rules: [Rule]) -> List<Text> {
   ]
 }
 
-const sample = `{"items":["a","b","c"],`
-  + `"last":{"weight":2,"placed":[[0,2,2],[1,2,2],[2,1,2]],"above":[[2,0,2],[2,1,2]],"level":[[0,1,2]]},`
-  + `"unjudged":{"weight":0,"placed":[],"above":[],"level":[]}}`
+const sample = saved_as(
+  `["a","b","c"]`,
+  `{"weight":2,"placed":[[0,2,2],[1,2,2],[2,1,2]],"above":[[2,0,2],[2,1,2]],"level":[[0,1,2]]}`,
+)
 
 test "the format stays as it is, since users have saved tables in it" {
   var table = Table<Text>.new()
@@ -95,13 +96,6 @@ test "a table with a tie is read after its item's fields are reordered" {
 
   for list in lists { table.withdraw(list) }
   expect table == Table<ByYear>.new()
-}
-
-const no_counts = `{"weight":0,"placed":[],"above":[],"level":[]}`
-
-// A saved table whose lists all omit as last.
-fn saved_as(items: Str, last: Str) -> Text {
-  `{"items":` + items + `,"last":` + last + `,"unjudged":` + no_counts + "}"
 }
 
 test "a table whose items were saved in another order is saved again in today's" {
@@ -181,18 +175,17 @@ test "counts that contradict each other are refused" {
 test "a pair that's compared more often than there are lists is refused" {
   // These are the counts of "c, a" and "c, b" with "c" taken away. They need one more list.
   counts = `{"weight":1,"placed":[[0,2,1],[1,2,1],[2,1,1]],"above":[[2,0,1],[2,1,1]],"level":[]}`
-  nothing = `{"weight":0,"placed":[],"above":[],"level":[]}`
-  (last, unjudged) = each((counts, nothing), (nothing, counts))
-  saved = `{"items":["a","b","c"],"last":` + last + `,"unjudged":` + unjudged + "}"
+  (last, unjudged) = each((counts, no_counts), (no_counts, counts))
+  saved = saved_as(`["a","b","c"]`, last, unjudged)
   expect json.try_decode<Table<Text>>(saved) is none
   expect json.try_decode<Table<Text>>(saved.replace(`"weight":1`, `"weight":2`)) is not none
 }
 
 test "only the items that a list could have named make room for a place" {
   // Nothing names "c", and "b" is only named by the other kind of list.
-  saved = `{"items":["a","b","c"],`
-    + `"last":{"weight":1,"placed":[[0,2,1]],"above":[],"level":[]},`
-    + `"unjudged":{"weight":1,"placed":[[1,1,1]],"above":[],"level":[]}}`
+  last = `{"weight":1,"placed":[[0,2,1]],"above":[],"level":[]}`
+  unjudged = `{"weight":1,"placed":[[1,1,1]],"above":[],"level":[]}`
+  saved = saved_as(`["a","b","c"]`, last, unjudged)
   expect json.try_decode<Table<Text>>(saved) is none
   expect json.try_decode<Table<Text>>(saved.replace("[0,2,1]", "[0,1,1]")) is not none
 }
@@ -259,11 +252,11 @@ test "a saved table that lists an item twice is refused" {
 }
 
 test "an item that's listed twice is refused even if each kind of list only counts one" {
-  counts = `"last":{"weight":1,"placed":[[0,1,1],[1,2,1]],"above":[[0,1,1]],"level":[]},`
-    + `"unjudged":{"weight":1,"placed":[[1,1,1],[2,2,1]],"above":[[1,2,1]],"level":[]}}`
-  expect json.try_decode<Table<Text>>(`{"items":["a","b","a"],` + counts) is none
+  last = `{"weight":1,"placed":[[0,1,1],[1,2,1]],"above":[[0,1,1]],"level":[]}`
+  unjudged = `{"weight":1,"placed":[[1,1,1],[2,2,1]],"above":[[1,2,1]],"level":[]}`
+  expect json.try_decode<Table<Text>>(saved_as(`["a","b","a"]`, last, unjudged)) is none
 
-  table = json.decode<Table<Text>>(`{"items":["a","b","c"],` + counts)
+  table = json.decode<Table<Text>>(saved_as(`["a","b","c"]`, last, unjudged))
   expect table.items().size == 3 and table.weight() == 2
 }
 
