@@ -1,6 +1,5 @@
-import consensus { FinalOrder, Ranking, Repeated, Table }
-import random
-import ./model { Ballot, Rule, table_of }
+import consensus { FinalOrder, Repeated, Table }
+import ./model { Ballot, Rule, table_of, with_names }
 import ./notation { table_from, tiers }
 
 // For each tier, such as "a 0, b 1" if the first tie-breaker dropped a and the second dropped b.
@@ -40,22 +39,17 @@ test "no tie-breaker overrules the majorities, and a tier holds only what nothin
 }
 
 test "an item's name never wins it a place" (ballots: [Ballot; 2], rules: List<Rule>, seed: u32) {
-  var names = copy model.all_items, rng = random.new(seed), renamed = Table<Int>.new()
-  rng.shuffle(edit names)
-  for ballot in ballots {
-    renamed.add(Ranking.with_ties(rename(ballot.tiers(), names), ballot.omitted, ballot.weight))
-  }
+  names = model.shuffled_names(seed)
+  var renamed = Table<Int>.new()
+  for ballot in ballots { renamed.add(ballot.ranking_with(names)) }
 
   tie_breakers = rules.map(rule => rule.tie_breaker())
   order = renamed.final_order(tie_breakers.map(tie_breaker => {
-    if tie_breaker is :casting(list) { :casting(rename(list, names)) } else { tie_breaker }
+    if tie_breaker is :casting(list) { :casting(with_names(list, names)) } else { tie_breaker }
   }))
 
-  expect order.tiers == rename(table_of(ballots).final_order(tie_breakers).tiers, names)
-}
-
-fn rename(order: [List<Int>], names: [Int]) -> List<List<Int>> {
-  order.map(tier => tier.map(item => names[item]).sorted())
+  expected = with_names(table_of(ballots).final_order(tie_breakers).tiers, names)
+  expect order.tiers == expected.map(tier => tier.sorted())
 }
 
 test "an item that was never compared doesn't tie the whole final order" {

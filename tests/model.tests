@@ -1,6 +1,7 @@
-// A slow, plain model, which keeps every list and reads the answers off them. Only `ranking` and
-// `table_of` call the package.
+// A slow, plain model, which keeps every list and reads the answers off them. Only `ranking`,
+// `ranking_with` and `table_of` call the package.
 import consensus { HeadToHead, Omitted, PassedOver, Ranking, Table, TieBreaker }
+import random
 
 // With so few items, grades and weights, generated lists often overlap, tie and go round in
 // circles.
@@ -17,6 +18,22 @@ pub fn Ballot.tiers(self) -> List<List<Int>> {
 }
 
 pub fn Ballot.ranking(self) -> Ranking<Int> { Ranking.with_ties(@tiers(), @omitted, @weight) }
+
+// Another name for each item, which is one of the same six.
+pub fn shuffled_names(seed: u32) -> List<Int> {
+  var rng = random.new(seed), names = copy all_items
+  rng.shuffle(edit names)
+  names
+}
+
+// The same tiers, with names[i] for item i.
+pub fn with_names(tiers: [List<Int>], names: [Int]) -> List<List<Int>> {
+  tiers.map(tier => tier.map(item => names[item]))
+}
+
+pub fn Ballot.ranking_with(self, names: [Int]) -> Ranking<Int> {
+  Ranking.with_ties(with_names(@tiers(), names), @omitted, @weight)
+}
 
 // The ballot as it would have been with the new name, or none if it would then repeat an item.
 pub fn Ballot.renamed(self, old_name: Int, new_name: Int) -> Ballot? {

@@ -39,8 +39,7 @@ test "disagreements are all found, strongest first" (
   limit: Few,
 ) {
   grades = order.grades
-  tiers = [5, 4, 3, 2, 1].map(grade => model.all_items.filter(item => grades[item] == grade))
-  items = tiers.flat_map(tier => tier)
+  items = order.tiers().flat_map(tier => tier)
   expected = all_pairs(ballots, items)
     .filter(pair => pair.losses > 0)
     .filter(
@@ -50,8 +49,8 @@ test "disagreements are all found, strongest first" (
     .sorted_by(pair => (-max(pair.losses - pair.wins, 0), -pair.losses, pair.wins))
 
   table = table_of(ballots)
-  expect table.disagreements(tiers) == expected
-  expect table.disagreements(tiers, limit) == expected.first_items(limit)
+  expect table.disagreements(order.tiers()) == expected
+  expect table.disagreements(order.tiers(), limit) == expected.first_items(limit)
 }
 
 test "the strongest disagreement is the majority that the order overrules" {

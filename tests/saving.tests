@@ -121,16 +121,11 @@ test "a tie may be in the order that its items were saved in, or in today's" {
 }
 
 // The table of some ballots, with names[i] for item i. It includes any wrong withdrawals that fit.
-fn named_table(added: [Ballot], withdrawn: [Ballot], names: [Int]) -> Table<Int> {
+fn table_after(added: [Ballot], withdrawn: [Ballot], names: [Int]) -> Table<Int> {
   var table = Table<Int>.new()
-  for at, ballot in added + withdrawn {
-    tiers = ballot.tiers().map(tier => tier.map(item => names[item]))
-    ranking = Ranking<Int>.with_ties(tiers, ballot.omitted, ballot.weight)
-    if at < added.size {
-      table.add(ranking)
-    } else {
-      table.withdraw(ranking) catch _ {}
-    }
+  for ballot in added { table.add(ballot.ranking_with(names)) }
+  for ballot in withdrawn {
+    table.withdraw(ballot.ranking_with(names)) catch _ {}
   }
 
   table
@@ -141,12 +136,10 @@ test "however a saved table's items now sort, it's read as the table of the same
   withdrawn: List<Ballot>,
   seed: u32,
 ) {
-  var rng = random.new(seed), names = copy all_items
-  rng.shuffle(edit names)
-
-  saved = json.decode<SavedTable<Int>>(json.encode(named_table(added, withdrawn, all_items)))
+  names = model.shuffled_names(seed)
+  saved = json.decode<SavedTable<Int>>(json.encode(table_after(added, withdrawn, all_items)))
   reordered = SavedTable { ..saved, items: saved.items.map(item => names[item]) }
-  expected = named_table(added, withdrawn, names)
+  expected = table_after(added, withdrawn, names)
   expect json.try_decode<Table<Int>>(json.encode(reordered)) == expected
   expect bytes.try_decode<Table<Int>>(bytes.encode(reordered)) == expected
 }
