@@ -1,5 +1,5 @@
-import consensus { Ranking, Table }
 import ./model { Ballot, table_of }
+import ./notation { table_from }
 
 fn expect_circles(ballots: [Ballot]) {
   margins = model.margins(ballots)
@@ -41,14 +41,11 @@ test "the same, when each list is one duel" (duels: List<(model.Grade, model.Gra
 }
 
 test "two circles are reported apart, though one beats the other" {
-  var table = Table<Text>.new()
-  for items in [
-    "rock scissors paper x y z",
-    "scissors paper rock y z x",
-    "paper rock scissors z x y",
-  ] {
-    table.add(Ranking.of(items.words().map(word => copy word), :last))
-  }
+  table = table_from(:last, [
+    ("rock > scissors > paper > x > y > z", 1),
+    ("scissors > paper > rock > y > z > x", 1),
+    ("paper > rock > scissors > z > x > y", 1),
+  ])
 
   circles = table.circles()
   expect circles.map(circle => circle.items) == [["paper", "rock", "scissors"], ["x", "y", "z"]]
@@ -56,8 +53,5 @@ test "two circles are reported apart, though one beats the other" {
 }
 
 test "an even split isn't a circle" {
-  var table = Table<Int>.new()
-  table.add(Ranking.of([1, 2, 3], :last))
-  table.add(Ranking.of([3, 2, 1], :last))
-  expect table.circles().is_empty()
+  expect table_from(:last, [("a > b > c", 1), ("c > b > a", 1)]).circles().is_empty()
 }

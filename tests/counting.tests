@@ -1,5 +1,6 @@
 import consensus { Ranking, Table, TooHeavy }
 import ./model { Ballot, table_of }
+import ./notation { ranking, table_from }
 
 test "a table's counts are those of its lists" (ballots: List<Ballot>) {
   table = table_of(ballots)
@@ -19,10 +20,9 @@ test "a table's counts are those of its lists" (ballots: List<Ballot>) {
 }
 
 test "an item that turns up later is last or unjudged in the earlier lists" {
-  var table = Table<Text>.new()
-  table.add(Ranking.of(["tea"], :last, weight: 2))
-  table.add(Ranking.of(["coffee"], :unjudged, weight: 5))
-  table.add(Ranking.of(["cocoa"], :unjudged))
+  var table = table_from(:last, [("tea", 2)])
+  table.add(ranking("coffee", :unjudged, weight: 5))
+  table.add(ranking("cocoa", :unjudged))
 
   expect table.wins("tea", "cocoa") == 2
   expect table.wins("coffee", "cocoa") == 0
@@ -31,19 +31,16 @@ test "an item that turns up later is last or unjudged in the earlier lists" {
 }
 
 test "a list with no weight changes nothing" {
-  var table = Table<Text>.new()
-  table.add(Ranking.with_ties([["tea"], ["coffee", "cocoa"]], :last, weight: 0))
-  expect table == Table<Text>.new()
+  expect table_from(:last, [("tea > coffee = cocoa", 0)]) == Table<Text>.new()
 }
 
 test "the weights may fill an Int, and a list that would overflow it changes nothing" {
-  var table = Table<Int>.new()
-  table.add(Ranking.of([1, 2], :unjudged, weight: Int.max_value() - 1))
-  table.add(Ranking.of([1], :last))
-  expect table.wins(1, 2) == Int.max_value()
+  var table = table_from(:unjudged, [("a > b", Int.max_value() - 1)])
+  table.add(ranking("a", :last))
+  expect table.wins("a", "b") == Int.max_value()
 
   before = table
-  expect table.add(Ranking.of([3], each(:last, :unjudged))) fails TooHeavy {}
+  expect table.add(ranking("c", each(:last, :unjudged))) fails TooHeavy {}
   expect table == before
 }
 

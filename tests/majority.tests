@@ -1,5 +1,6 @@
-import consensus { Ranking, Standing, Table }
+import consensus { Standing, Table }
 import ./model { Ballot, table_of }
+import ./notation { table_from, tiers }
 
 test "the majority order follows the strongest chains" (ballots: List<Ballot>) {
   order = table_of(ballots).order_by_majority()
@@ -48,45 +49,36 @@ test "an item that beats every other comes first, alone" (ballots: List<Ballot>)
 }
 
 test "the textbook election of 45 voters, which has no head-to-head winner" {
-  var table = Table<Char>.new()
-  votes = [
-    (5, "ACBED"),
-    (5, "ADECB"),
-    (8, "BEDAC"),
-    (3, "CABED"),
-    (7, "CAEBD"),
-    (2, "CBADE"),
-    (7, "DCEBA"),
-    (8, "EBADC"),
-  ]
+  table = table_from(:last, [
+    ("A > C > B > E > D", 5),
+    ("A > D > E > C > B", 5),
+    ("B > E > D > A > C", 8),
+    ("C > A > B > E > D", 3),
+    ("C > A > E > B > D", 7),
+    ("C > B > A > D > E", 2),
+    ("D > C > E > B > A", 7),
+    ("E > B > A > D > C", 8),
+  ])
 
-  for (voters, letters) in votes { table.add(Ranking.of(letters.char_list(), :last, voters)) }
   order = table.order_by_majority()
-  expect order.tiers == [['E'], ['A'], ['C'], ['B'], ['D']]
-  expect order.strength('E', 'D') == 31 - 14 and order.strength('D', 'E') == 24 - 21
+  expect order.tiers == tiers("E > A > C > B > D")
+  expect order.strength("E", "D") == 31 - 14 and order.strength("D", "E") == 24 - 21
 }
 
 test "the head-to-head winner comes first even when another has more points" {
-  var table = Table<Text>.new()
-  table.add(Ranking.of(["a", "b", "c"], :last, 3))
-  table.add(Ranking.of(["b", "c", "a"], :last, 2))
-  expect table.order_by_points().tiers == [["b"], ["a"], ["c"]]
-  expect table.order_by_majority().tiers == [["a"], ["b"], ["c"]]
+  table = table_from(:last, [("a > b > c", 3), ("b > c > a", 2)])
+  expect table.order_by_points().tiers == tiers("b > a > c")
+  expect table.order_by_majority().tiers == tiers("a > b > c")
 }
 
 test "an even circle is a tie" {
-  var table = Table<Int>.new()
-  for items in [[1, 2, 3], [2, 3, 1], [3, 1, 2]] { table.add(Ranking.of(items, :last)) }
-  expect table.order_by_majority().tiers == [[1, 2, 3]]
+  table = table_from(:last, [("a > b > c", 1), ("b > c > a", 1), ("c > a > b", 1)])
+  expect table.order_by_majority().tiers == tiers("a = b = c")
 }
 
 test "an item that was never compared ties with all, and the standings keep what's known" {
-  var table = Table<Text>.new()
-  table.add(Ranking.of(["a", "b"], :unjudged))
-  table.add(Ranking.of(["c"], :unjudged))
-
-  order = table.order_by_majority()
-  expect order.tiers == [["a", "c", "b"]]
+  order = table_from(:unjudged, [("a > b", 1), ("c", 1)]).order_by_majority()
+  expect order.tiers == tiers("a = c = b")
   expect order.standings.map(it => (it.best_place, it.worst_place)) == [(1, 2), (1, 3), (2, 3)]
 }
 
@@ -95,7 +87,6 @@ test "an empty table has an empty order" {
 }
 
 test "a margin may be as large as an Int" {
-  var table = Table<Int>.new()
-  table.add(Ranking.of([2, 1], :last, Int.max_value()))
-  expect table.order_by_majority().strength(2, 1) == Int.max_value()
+  table = table_from(:last, [("b > a", Int.max_value())])
+  expect table.order_by_majority().strength("b", "a") == Int.max_value()
 }

@@ -1,6 +1,7 @@
-import consensus { Ranking, Table, TooHeavy }
+import consensus { Table, TooHeavy }
 import random
 import ./model { Ballot, table_of }
+import ./notation { table_from }
 
 test "however lists are split, shuffled and merged, the table is the same" (
   ballots: List<Ballot>,
@@ -21,16 +22,13 @@ test "however lists are split, shuffled and merged, the table is the same" (
 }
 
 test "one table's items count as last in the other's lists" {
-  var north = Table<Text>.new(), south = Table<Text>.new()
-  north.add(Ranking.of(["tea"], :last, weight: 3))
-  south.add(Ranking.of(["coffee"], :last, weight: 2))
-  north.merge(south)
+  var north = table_from(:last, [("tea", 3)])
+  north.merge(table_from(:last, [("coffee", 2)]))
   expect north.wins("tea", "coffee") == 3 and north.wins("coffee", "tea") == 2
 }
 
 test "a merge that would overflow changes nothing" {
-  var table = Table<Int>.new()
-  table.add(Ranking.of([1, 2], :last, weight: Int.max_value() / 2 + 1))
+  var table = table_from(:last, [("a > b", Int.max_value() / 2 + 1)])
   before = table
   expect table.merge(before) fails TooHeavy {}
   expect table == before

@@ -1,6 +1,6 @@
-import consensus { HeadToHead, Ranking, Repeated, Table }
+import consensus { HeadToHead, Repeated, Table }
 import ./model { Ballot, table_of }
-import ./notation { table_from, tiers }
+import ./notation { ranking, table_from, tiers }
 
 type Few = Int where 0 <= it <= 16
 
@@ -26,10 +26,8 @@ test "rarely compared pairs are all found, rarest first" (
 }
 
 test "a tie is a comparison, and being omitted together isn't" {
-  var table = Table<Text>.new()
-  table.add(Ranking.with_ties([["a", "b"]], :last))
-  table.add(Ranking.of(["c"], :unjudged))
-  table.add(Ranking.of(["d"], :unjudged))
+  var table = table_from(:unjudged, [("c", 1), ("d", 1)])
+  table.add(ranking("a = b", :last))
   expect table.rarely_compared(1).map(pair => (pair.first, pair.second)) == [("c", "d")]
 }
 
@@ -54,12 +52,7 @@ test "disagreements are all found, strongest first" (
 }
 
 test "the strongest disagreement is the majority that the order overrules" {
-  var table = Table<Text>.new()
-  table.add(Ranking.of(["a", "b"], :unjudged, 30))
-  table.add(Ranking.of(["b", "a"], :unjudged, 20))
-  table.add(Ranking.of(["b", "c"], :unjudged, 5))
-  table.add(Ranking.of(["c", "a"], :unjudged, 2))
-
+  table = table_from(:unjudged, [("a > b", 30), ("b > a", 20), ("b > c", 5), ("c > a", 2)])
   expect table.disagreements(table.order_by_majority().tiers) == [
     HeadToHead { first: "a", second: "c", wins: 0, losses: 2, ties: 0 },
     HeadToHead { first: "a", second: "b", wins: 30, losses: 20, ties: 0 },
@@ -71,8 +64,7 @@ test "an order that repeats an item is refused" {
 }
 
 test "a limit may be as large as a Size" {
-  var table = Table<Int>.new()
-  table.add(Ranking.of([1, 2], :last))
+  table = table_from(:last, [("a > b", 1)])
   expect table.rarely_compared(Int.max_value(), limit: 1 << 56).size == 1
 }
 

@@ -1,4 +1,4 @@
-import consensus { PointsOrder, Ranking, Table }
+import consensus { PointsOrder, Ranking }
 import ./model { Ballot, table_of }
 import ./notation { ranking, table_from, tiers }
 
@@ -27,27 +27,27 @@ test "a scale pays for each place" (ballots: List<Ballot>, scale: List<i8>) {
 }
 
 test "on complete lists, the order by points is the Borda count's" {
-  var table = Table<Text>.new()
-  table.add(Ranking.of(["Memphis", "Nashville", "Chattanooga", "Knoxville"], :last, 42))
-  table.add(Ranking.of(["Nashville", "Chattanooga", "Knoxville", "Memphis"], :last, 26))
-  table.add(Ranking.of(["Chattanooga", "Knoxville", "Nashville", "Memphis"], :last, 15))
-  table.add(Ranking.of(["Knoxville", "Chattanooga", "Nashville", "Memphis"], :last, 17))
+  table = table_from(:last, [
+    ("Memphis > Nashville > Chattanooga > Knoxville", 42),
+    ("Nashville > Chattanooga > Knoxville > Memphis", 26),
+    ("Chattanooga > Knoxville > Nashville > Memphis", 15),
+    ("Knoxville > Chattanooga > Nashville > Memphis", 17),
+  ])
 
   borda = table.order_by_scale([3, 2, 1, 0])
-  expect borda.tiers == [["Nashville"], ["Chattanooga"], ["Memphis"], ["Knoxville"]]
+  expect borda.tiers == tiers("Nashville > Chattanooga > Memphis > Knoxville")
   expect borda.points["Nashville"] == 194 and borda.points["Knoxville"] == 107
   expect table.order_by_points().tiers == borda.tiers
 }
 
 test "points are exact at the largest weight and scale" {
   most = Int.max_value()
-  var table = Table<Int>.new()
-  table.add(Ranking.of([1, 2, 3], each(:last, :unjudged), most))
-  expect table.order_by_points().points[1] == i128(most) * 2
+  table = table_from(each(:last, :unjudged), [("a > b > c", most)])
+  expect table.order_by_points().points["a"] == i128(most) * 2
 
   scaled = table.order_by_scale([Int.min_value(), most])
-  expect scaled.tiers == [[2], [3], [1]]
-  expect scaled.points[1] == i128(most) * Int.min_value()
+  expect scaled.tiers == tiers("b > c > a")
+  expect scaled.points["a"] == i128(most) * Int.min_value()
 }
 
 test "ties, an empty list and both kinds of omission count in the places and the orders" {

@@ -43,8 +43,8 @@ test "two spellings become one item, and the last place moves up" {
 test "an earlier list is withdrawn with the new name in it" {
   var table = two_spellings()
   table.rename("Tea", "tea")
-  expect table.withdraw(Ranking.of(["Tea", "coffee"], :last, weight: 3)) fails NotInTable {}
-  table.withdraw(Ranking.of(["tea", "coffee"], :last, weight: 6))
+  expect table.withdraw(ranking("Tea > coffee", :last, weight: 3)) fails NotInTable {}
+  table.withdraw(ranking("tea > coffee", :last, weight: 6))
   expect table == table_from(:last, [("coffee > tea", 4)])
 }
 
@@ -54,7 +54,7 @@ test "in a later list or a merged table, the old name is another item" {
   if each(false, true) {
     table.merge(table_from(:last, [("Tea", 1)]))
   } else {
-    table.add(Ranking.of(["Tea"], :last))
+    table.add(ranking("Tea", :last))
   }
 
   expect table.items().size == 3
@@ -64,7 +64,7 @@ test "in a later list or a merged table, the old name is another item" {
 
 test "two names may come from different kinds of list" {
   var table = table_from(:last, [("a > b", 1), ("c", 2)])
-  table.add(Ranking.with_ties(tiers("x = b > a"), :unjudged, weight: 3))
+  table.add(ranking("x = b > a", :unjudged, weight: 3))
   table.rename("x", "c")
 
   expect table.wins("c", "a") == 5 and table.wins("a", "c") == 1
@@ -103,9 +103,9 @@ test "an item's own name changes nothing, and a name that the table lacks is ref
 }
 
 test "two names can't be joined until the list that has both is withdrawn" {
-  both = Ranking<Text>.with_ties(tiers(each("a > b > c", "b > c > a", "a = b")), each(Omitted.all))
+  both = ranking(each("a > b > c", "b > c > a", "a = b"), each(Omitted.all))
   var table = table_from(:last, [("a > c", 1)])
-  table.add(Ranking.of(["c", "a"], :unjudged))
+  table.add(ranking("c > a", :unjudged))
   table.add(both)
   before = table
   expect table.rename("a", "b") fails NamedTogether {}

@@ -14,9 +14,8 @@ test "a table reads back as it was written" (ballots: List<Ballot>) {
 }
 
 test "a table reads back at the largest weight" {
-  var table = Table<Int>.new()
-  table.add(Ranking.with_ties([[1], [2, 3], [4]], each(:last, :unjudged), Int.max_value()))
-  expect json.decode<Table<Int>>(json.encode(table)) == table
+  table = table_from(each(:last, :unjudged), [("a > b = c > d", Int.max_value())])
+  expect json.decode<Table<Text>>(json.encode(table)) == table
 }
 
 test "equal tables are written alike" (ballots: List<Ballot>) {
@@ -51,9 +50,7 @@ const sample = saved_as(
 )
 
 test "the format stays as it is, since users have saved tables in it" {
-  var table = Table<Text>.new()
-  table.add(Ranking.with_ties([["c"], ["b", "a"]], :last, 2))
-  expect json.encode(table) == sample
+  expect json.encode(table_from(:last, [("c > b = a", 2)])) == sample
 }
 
 // README.md tells users that they can vouch for this when they update the package.
@@ -199,8 +196,7 @@ test "with a digit changed, a table is refused, or else it adds up and gives eve
 }
 
 test "a saved table is refused if an item always came first and always lost" {
-  var table = Table<Text>.new()
-  table.add(Ranking.of(["a", "b"], each(:last, :unjudged), 9))
+  table = table_from(each(:last, :unjudged), [("a > b", 9)])
   damaged = json.encode(table).replace(`"above":[[0,1,9]]`, `"above":[[1,0,9]]`)
   expect json.try_decode<Table<Text>>(damaged) is none
 }

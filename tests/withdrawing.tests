@@ -2,33 +2,30 @@ import consensus { NotInTable, Omitted, Ranking, Table }
 import json
 import random
 import ./model { Ballot, table_of }
+import ./notation { ranking, table_from }
 import ./signed_model { Entry, is_possible }
 import ./soundness { expect_every_report_works }
 
 test "an item leaves with the last list that names it" {
-  var table = Table<Text>.new()
-  table.add(Ranking.of(["tea", "coffee"], :last))
-  table.add(Ranking.of(["cocoa", "tea"], :last, weight: 3))
-
-  table.withdraw(Ranking.of(["cocoa", "tea"], :last, weight: 2))
+  var table = table_from(:last, [("tea > coffee", 1), ("cocoa > tea", 3)])
+  table.withdraw(ranking("cocoa > tea", :last, weight: 2))
   expect table.items() == ["cocoa", "coffee", "tea"]
-  table.withdraw(Ranking.of(["cocoa", "tea"], :last))
+  table.withdraw(ranking("cocoa > tea", :last))
   expect table.items() == ["coffee", "tea"]
 }
 
 test "a list that the counts rule out is refused, and changes nothing" {
-  var table = Table<Int>.new()
-  table.add(Ranking.of([1, 2, 3], :last))
+  var table = table_from(:last, [("a > b > c", 1)])
   before = table
 
   stranger = each(
-    Ranking<Int>.of([1, 3, 2], :last),
-    Ranking<Int>.of([1, 2], :last),
-    Ranking<Int>.of([], :last),
-    Ranking<Int>.of([1, 2, 3, 4], :last),
-    Ranking<Int>.of([1, 2, 3], :unjudged),
-    Ranking<Int>.of([1, 2, 3], :last, weight: 2),
-    Ranking<Int>.with_ties([[1], [2, 3]], :last),
+    ranking("a > c > b", :last),
+    ranking("a > b", :last),
+    Ranking<Text>.of([], :last),
+    ranking("a > b > c > d", :last),
+    ranking("a > b > c", :unjudged),
+    ranking("a > b > c", :last, weight: 2),
+    ranking("a > b = c", :last),
   )
 
   expect table.withdraw(stranger) fails NotInTable {}
@@ -36,38 +33,30 @@ test "a list that the counts rule out is refused, and changes nothing" {
 }
 
 test "a list is refused if its item was never named without some other" {
-  var table = Table<Int>.new()
-  table.add(Ranking.of([1, 2], :last))
-  table.add(Ranking.of([3], :last))
-  expect table.withdraw(Ranking.of([1], :last)) fails NotInTable {}
+  var table = table_from(:last, [("a > b", 1), ("c", 1)])
+  expect table.withdraw(ranking("a", :last)) fails NotInTable {}
 }
 
 test "a list is refused if no list left out two of the items that it omits" {
   omitted = each(Omitted.all)
-  var table = Table<Text>.new()
-  table.add(Ranking.of(["c", "a"], omitted))
-  table.add(Ranking.of(["c", "b"], omitted))
+  var table = table_from(omitted, [("c > a", 1), ("c > b", 1)])
   before = table
-  expect table.withdraw(Ranking.of(["c"], omitted)) fails NotInTable {}
+  expect table.withdraw(ranking("c", omitted)) fails NotInTable {}
   expect table == before
 
-  table.add(Ranking.of(["c"], omitted))
-  table.withdraw(Ranking.of(["c"], omitted))
+  table.add(ranking("c", omitted))
+  table.withdraw(ranking("c", omitted))
   expect table == before
 }
 
 test "a list is refused if it would leave an item with a place that no longer exists" {
   omitted = each(Omitted.all)
-  var table = Table<Char>.new()
-  for letters in ["aby", "ay", "a", "b", "y"] {
-    table.add(Ranking.of(letters.char_list(), omitted))
-  }
-
-  table.withdraw(Ranking.of(['b', 'y'], omitted))
+  var table = table_from(omitted, [("a > b > y", 1), ("a > y", 1), ("a", 1), ("b", 1), ("y", 1)])
+  table.withdraw(ranking("b > y", omitted))
   before = table
 
   // This would take b away, and leave y in third place of two.
-  expect table.withdraw(Ranking.of(['a', 'b'], omitted)) fails NotInTable {}
+  expect table.withdraw(ranking("a > b", omitted)) fails NotInTable {}
   expect table == before
 }
 
