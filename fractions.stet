@@ -1,5 +1,7 @@
 // Orders fractions exactly, however large their parts are.
 
+part proofs/fractions
+
 import big { Integer }
 import ./lists { flattened }
 
@@ -95,15 +97,4 @@ fn highest_first(fractions: [Fraction]) -> List<Int> {
 pub spec fn Fraction.is_greater(self, other: Fraction) -> Bool {
   opaque
   @numerator * other.denominator > other.numerator * @denominator
-}
-
-proof fn is_asymmetric(a: Fraction, b: Fraction) {
-  about a.is_greater(b)
-  claim not (a.is_greater(b) and b.is_greater(a))
-}
-
-// If `a` is greater than `c`, then anything else is less than the one or greater than the other.
-proof fn has_no_gap(a: Fraction, b: Fraction, c: Fraction) {
-  about a.is_greater(c), a.is_greater(b)
-  claim if a.is_greater(c) { a.is_greater(b) or b.is_greater(c) }
 }
