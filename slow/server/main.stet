@@ -1,6 +1,7 @@
 // A server that keeps one table as a field of its state, and another in a row.
 import error
 import json { Json }
+import settings
 import me/consensus { Omitted, Ranking, Table }
 import server/auth
 import server/http { Anyone, NoLimit, Request, Response }
@@ -8,12 +9,12 @@ import server/rules
 import server/saved_state { Tx }
 import server/store
 import server/verbs { Verbs }
-import settings
 
 data Survey { votes: Table<Text> = Table.new() }
 
 type State { surveys: store.Table<Int, Survey> = store.Table(), votes: Table<Text> = Table.new() }
 State is store.Tables
+
 State is saved_state.Stored {
   fn rules(_before: State, _after: State, edit _tx: Tx) {}
 }
@@ -34,7 +35,9 @@ fn apply(edit table: Table<Text>, change: Change) -> Bool {
       :merge(other) => table.merge(other)
       :rename(old_name, new_name) => table.rename(old_name, new_name)
     }
-  } catch _ { return false }
+  } catch _ {
+    return false
+  }
 
   true
 }

@@ -1,5 +1,5 @@
-import server/scenarios { anonymous, kill, start }
 import tasks
+import server/scenarios { anonymous, kill, start }
 
 with scenarios
 
@@ -14,8 +14,13 @@ fn vote(items: [Str], omitted: Omitted, weight: Int = 1) -> Vote {
 test "every list is stored, whichever item it names first" {
   path = each("/row", "/field")
   scenarios.run(main, () => {
-    for _ in 0..60 { expect post(path, :add(vote(["tea", "coffee"], :last))) == 204 }
-    for _ in 0..40 { expect post(path, :add(vote(["coffee", "tea"], :last))) == 204 }
+    for _ in 0..60 {
+      expect post(path, :add(vote(["tea", "coffee"], :last))) == 204
+    }
+
+    for _ in 0..40 {
+      expect post(path, :add(vote(["coffee", "tea"], :last))) == 204
+    }
 
     table = stored(path)
     expect table.weight() == 100
