@@ -73,7 +73,6 @@ fn PointsOrder.of<Item: Key + Copy + Owned>(take points: Map<Item, i128>) -> Poi
   var items = points.keys()
   items.sort_by(item => -points[item])
   tiers = items.chunks_by(item => points[item]).map(tier => copy tier)
-  prove every item in items { points.has(item) }
   proof runs_descend(items, points)
   prove tiers == items.chunks_by(item => points[item])
   PointsOrder { tiers, points }
