@@ -6,5 +6,7 @@ set -eu
 . test/support/user_project.sh
 enter_user_project server
 
-cp "$package/slow/server/main.stet" "$package/slow/server/main.tests" src
+# These only build in a user's project, so they end in .in, which the package's own checks skip.
+cp "$package/slow/server/main.stet.in" src/main.stet
+cp "$package/slow/server/main.tests.in" src/main.tests
 stet test
